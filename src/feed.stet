@@ -1,0 +1,52 @@
+// The venues' quote feeds, which the caller provides, and what they have to send.
+
+// A place where the instrument trades.
+pub data Venue {
+  // Identifies the venue in the result.
+  name: Text,
+  // Where its feed is. Only the caller's Feed interprets this.
+  host: Text,
+}
+
+// One side of a venue's quote.
+//
+// Neither this nor Quote has a ranged type or a Moment, because a value outside its type aborts the
+// whole call. One that breaks Feed's guarded claim only costs its own venue.
+pub data Level {
+  // In ticks, from 1 to `max_price`.
+  price: Int,
+  // In shares, at least 1.
+  size: Int,
+}
+
+// A venue's best prices. A side is none if the venue isn't quoting it.
+pub data Quote {
+  bid: Level?,
+  offer: Level?,
+  // When the venue made the quote, in microseconds since the start of 1970 (UTC).
+  unix_micros: Int,
+}
+
+// The highest sane price, in ticks. That's $100 million at a hundredth of a cent a tick, and far
+// below the huge numbers that some feeds send to mean "no price".
+export const max_price = 1_000_000_000_000
+
+// Fetches quotes. Calls for all the venues are under way at once, so none may block its thread.
+pub port Feed {
+  // Returns the venue's latest quote for the symbol. If there's none to be had, return
+  // `unavailable` and say why, since an error ends the whole call.
+  latest(venue: Str, host: Str, symbol: Str) dials host within forever
+    -> quote(Quote) | unavailable(Text)
+    guarded claim if result is :quote(quote) { quote.is_sane() }
+}
+
+pub fn Quote.is_sane(self) -> Bool {
+  is_sane_side(@bid)
+    and is_sane_side(@offer)
+    and Moment.checked_from_micros(@unix_micros) is not none
+}
+
+fn is_sane_side(side: Level?) -> Bool {
+  level = side else return true
+  1 <= level.price <= max_price and level.size >= 1
+}
