@@ -43,6 +43,7 @@ pub spec fn is_best(found: Best?, side: Side, entries: [Entry]) -> Bool {
 
 pub fn find_best(side: Side, entries: [Entry]) -> Best? {
   claim is_best(result, side, entries)
+  claim if result is some(best) and entries.all(entry => entry.size > 0) { best.size > 0 }
 
   prices = entries.map(entry => entry.price)
   price = try match side {
