@@ -1,1 +1,98 @@
 // Builds the best bid and offer for an instrument from the quotes of several venues.
+
+must only panic explicitly
+
+import tasks
+import ./src/consolidation { Nbbo, Reply, consolidate }
+import ./src/feed { Feed, Venue }
+
+claim never uses Feed except [best_bid_offer]
+
+// Why a call was refused. No feed has been asked.
+pub type BadRequest =
+  // Two venues have this name, so its shares would be counted twice.
+  | duplicate_venue(Text)
+  // No feed could answer in time.
+  | timeout_not_positive
+  // Waiting for one silent venue would make every other venue's quote stale.
+  | timeout_not_below_max_age
+
+BadRequest is Shown {
+  fn text(self) -> Text {
+    match self {
+      :duplicate_venue(name) => "the venue {name} is listed more than once"
+      :timeout_not_positive => "the timeout has to be more than zero"
+      :timeout_not_below_max_age => "the timeout has to be shorter than the staleness limit"
+    }
+  }
+}
+
+// Asks every venue for its quote at once, and returns the best bid and offer among the fresh ones.
+//
+// `max_age` is the staleness limit, and `timeout` is how long the feeds have to answer. Ages are
+// measured when the waiting is over, so keep the timeout well below the limit.
+export fn best_bid_offer(
+  symbol: Str,
+  venues: [Venue],
+  max_age: Duration,
+  timeout: Duration,
+) waits -> Nbbo fails BadRequest {
+  claim succeeds == (0s < timeout < max_age and has_distinct_names(venues))
+  claim if fails { Feed.latest never called }
+
+  // The result is worked out from what each venue really answered, under the caller's limit.
+  claim if succeeds { consolidate returned result }
+  claim before Feed.latest(name, host, asked_for) {
+    asked_for == symbol and any venue in venues { venue.name == name and venue.host == host }
+  }
+
+  claim before consolidate(replies, now, limit) {
+    limit == max_age and last Clock.now returned now and are_answers_of(replies, venues)
+  }
+
+  // The clock is read last, so time that's spent waiting counts toward every quote's age.
+  claim before Feed.latest(_, _, _) { Clock.now never called }
+
+  if timeout <= 0s { fail :timeout_not_positive }
+  if timeout >= max_age { fail :timeout_not_below_max_age }
+  if find_duplicate(venues) is some(name) { fail :duplicate_venue(name) }
+
+  replies = tasks.limit_waits(timeout, () => tasks.map(venues, venue => {
+    Reply { venue: venue.name, answer: Feed.latest(venue.name, venue.host, symbol) }
+  }))
+
+  consolidate(replies, Clock.now(), max_age)
+}
+
+spec fn are_answers_of(replies: [Reply], venues: [Venue]) -> Bool {
+  replies.size == venues.size and every at, reply in replies {
+    reply.venue == venues[at].name
+      and any Feed.latest(name, _, _) returned answer {
+        name == reply.venue and answer == reply.answer
+      }
+  }
+}
+
+spec fn has_distinct_names(venues: [Venue]) -> Bool {
+  every later in 0..venues.size {
+    every earlier in 0..later { venues[earlier].name != venues[later].name }
+  }
+}
+
+fn find_duplicate(venues: [Venue]) -> Text? {
+  claim (result is none) == has_distinct_names(venues)
+
+  var seen = Set<Text>()
+  for at, venue in venues {
+    invariant every name: Text {
+      seen.has(name) == any i in 0..at { venues[i].name == name }
+    }
+
+    invariant has_distinct_names(venues[..at])
+
+    if seen.has(venue.name) { return venue.name }
+    seen.add(venue.name)
+  }
+
+  none
+}

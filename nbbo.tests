@@ -1,0 +1,115 @@
+import sim
+import ./src/book { Best }
+import ./src/consolidation { Exclusion }
+import ./src/feed { Level, Quote }
+
+// How a fake venue behaves. It makes its quote `age` before it answers.
+data Script { name: Text, bid: Int, offer: Int, delay: Duration = 0s, age: Duration = 0s }
+
+type FakeFeed { scripts: List<Script> }
+
+FakeFeed is Feed {
+  fn latest(self, venue: Str, _host: Str, _symbol: Str) -> Feed.latest {
+    script =
+      @scripts.first_where(each => each.name == venue) else return :unavailable("unknown venue")
+    if tasks.sleep(script.delay) is not :woke { return :canceled }
+    :quote(Quote {
+      bid: Level { price: script.bid, size: 100 },
+      offer: Level { price: script.offer, size: 200 },
+      unix_micros: (Clock.now() - script.age).micros(),
+    })
+  }
+}
+
+fn venues_named(names: [Text]) -> List<Venue> {
+  names.map(name => Venue { name, host: "{name}.example" })
+}
+
+// Asks the scripted venues, with a staleness limit of 2 s and a timeout of 500 ms.
+fn view_of(scripts: [Script]) -> Nbbo {
+  with Feed = FakeFeed { scripts } {
+    best_bid_offer("ACME", venues_named(scripts.map(script => script.name)), 2s, 500ms)
+  }
+}
+
+test "the venues are asked at once, and named in the order they were given" {
+  sim.set_max_delay(0ms)
+  started = Clock.now()
+  view = view_of([
+    Script { name: "ARCA", bid: 100, offer: 103, delay: 400ms },
+    Script { name: "BATS", bid: 99, offer: 102, delay: 300ms },
+    Script { name: "IEX", bid: 100, offer: 104, delay: 200ms },
+  ])
+
+  expect view == Nbbo {
+    bid: Best { price: 100, size: 200, venues: ["ARCA", "IEX"] },
+    offer: Best { price: 102, size: 200, venues: ["BATS"] },
+    market: :normal,
+    excluded: [],
+    as_of: started + 400ms,
+  }
+}
+
+test "a slow venue costs only itself and the timeout" {
+  sim.set_max_delay(0ms)
+  started = Clock.now()
+  view = view_of([
+    Script { name: "ARCA", bid: 105, offer: 106, delay: each(501ms, 1h) },
+    Script { name: "IEX", bid: 100, offer: 101, delay: 499ms },
+  ])
+
+  expect Clock.now() - started == 500ms
+  expect view.bid == Best { price: 100, size: 100, venues: ["IEX"] }
+  expect view.excluded == [Exclusion { venue: "ARCA", reason: :timed_out }]
+}
+
+test "a quote can go stale while a slower venue is awaited" {
+  sim.set_max_delay(0ms)
+  view = view_of([
+    Script { name: "ARCA", bid: 105, offer: 106, age: 1.9s },
+    Script { name: "IEX", bid: 100, offer: 101, delay: 300ms },
+  ])
+
+  expect view.bid?.venues == ["IEX"]
+  expect view.excluded == [Exclusion { venue: "ARCA", reason: :stale(2.2s) }]
+}
+
+test "a venue with no quote is listed with its feed's explanation"
+    with Feed = FakeFeed { scripts: [] } {
+  view = best_bid_offer("ACME", venues_named(["IEX"]), 2s, 500ms)
+  expect Feed.latest(venue: "IEX", host: "IEX.example", symbol: "ACME") called
+  expect view.market == :empty
+  expect view.excluded == [Exclusion { venue: "IEX", reason: :unavailable("unknown venue") }]
+}
+
+test "no venues make an empty market" {
+  view = view_of([])
+  expect view.market == :empty and view.excluded.is_empty()
+}
+
+test "a bad request is refused before any feed is asked" with Feed = FakeFeed { scripts: [] } {
+  repeated = venues_named(["IEX", "ARCA", "IEX"])
+  expect best_bid_offer("ACME", repeated, 2s, 1s) fails :duplicate_venue("IEX")
+
+  venues = venues_named(["IEX"])
+  expect best_bid_offer("ACME", venues, 2s, each(0s, -1s)) fails :timeout_not_positive
+  expect best_bid_offer("ACME", venues, each(1s, 0s, -1s), 1s) fails :timeout_not_below_max_age
+  expect Feed.latest never called
+}
+
+test "venues may share a host" with Feed = FakeFeed { scripts: [] } {
+  venues = ["ARCA", "IEX"].map(name => Venue { name, host: "vendor.example" })
+  expect best_bid_offer("ACME", venues, 2s, 1s) succeeds
+}
+
+test "whatever goes wrong, each venue is either counted once or listed as left out" {
+  scripts = ["ARCA", "BATS", "IEX"].map(name => Script { name, bid: 100, offer: 100, delay: 10ms })
+  simulate(() => {
+    view = view_of(scripts)
+    counted = view.bid?.venues else []
+    left_out = view.excluded.map(exclusion => exclusion.venue)
+    expect (counted + left_out).sorted() == ["ARCA", "BATS", "IEX"]
+    expect (view.bid?.size else 0) == 100 * counted.size
+    expect view.market == if counted.is_empty() { :empty } else { :locked }
+  })
+}
