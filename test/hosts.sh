@@ -1,8 +1,10 @@
 #!/bin/sh
-# Builds the library for Rust, and runs the caller's demo. It runs in the package's folder.
+# Builds the library for Rust, and runs the caller's tests and demo. It runs in the package's folder.
 set -eu
 
 stet build --lib rust nbbo.stet -o dist/rust
+
+cargo test --offline --quiet --manifest-path hosts/rust/Cargo.toml
 
 cargo run --offline --quiet --manifest-path hosts/rust/Cargo.toml > dist/demo.txt
 # The stale quote starts out 90 s old, and ages a little while the demo runs.

@@ -1,0 +1,190 @@
+//! Calls the built library as a risk tool would. These use the real clock, so the margins are wide.
+
+use desk::{quote, venue, SimulatedFeed};
+use std::future::{pending, poll_fn, Future};
+use std::pin::pin;
+use std::sync::atomic::{AtomicUsize, Ordering::SeqCst};
+use std::task::Poll;
+use std::thread;
+use std::time::{Duration, Instant};
+use stet_nbbo::stet::{block_on, BoxError, Error, Micros};
+use stet_nbbo::*;
+
+const FRESH: Duration = Duration::ZERO;
+const HOUR: Duration = Duration::from_secs(3600);
+const MAX_AGE: Micros = Micros::from_secs(600);
+const TIMEOUT: Micros = Micros::from_secs(60);
+
+fn view_of(feed: &SimulatedFeed) -> Nbbo {
+    block_on(best_bid_offer("ACME", feed.venues(), MAX_AGE, TIMEOUT, feed)).unwrap()
+}
+
+fn best(price: i64, size: i128, venues: &[&str]) -> Option<Best> {
+    Some(Best { price, size, venues: venues.iter().map(|name| name.to_string()).collect() })
+}
+
+/// Checks that a venue with this answer doesn't affect a healthy one, and returns why it's left out.
+fn reason_for(answer: FeedLatest) -> Reason {
+    let view =
+        view_of(&SimulatedFeed::default().with("BAD", answer).with("IEX", quote((100, 1), (110, 2), FRESH)));
+    assert_eq!((view.bid, view.offer), (best(100, 1, &["IEX"]), best(110, 2, &["IEX"])));
+    let [Exclusion { venue, reason }] = &view.excluded[..] else { panic!("{:?}", view.excluded) };
+    assert_eq!(venue, "BAD");
+    reason.clone()
+}
+
+#[test]
+fn markets_are_marked_normal_locked_or_crossed() {
+    for (bid, market) in [(100, Market::Normal), (101, Market::Locked), (102, Market::Crossed)] {
+        let feed = SimulatedFeed::default()
+            .with("ARCA", quote((bid, 10), (105, 20), FRESH))
+            .with("IEX", quote((99, 30), (101, 40), FRESH));
+        let view = view_of(&feed);
+        assert_eq!((view.bid, view.offer), (best(bid, 10, &["ARCA"]), best(101, 40, &["IEX"])));
+        assert_eq!(view.market, market);
+    }
+}
+
+#[test]
+fn a_stale_quote_is_left_out_with_its_age() {
+    let Reason::Stale(age) = reason_for(quote((105, 1), (106, 1), HOUR)) else { panic!("not stale") };
+    assert_eq!(Duration::try_from(age).unwrap().as_secs() / 60, 60);
+}
+
+#[test]
+fn a_bad_price_or_size_costs_only_its_venue() {
+    for level in
+        [(105, 0), (105, -1), (0, 1), (-5, 1), (MAX_PRICE + 1, 1), (i64::MAX, 1), (i64::MIN, i64::MIN)]
+    {
+        assert_eq!(reason_for(quote(level, (106, 1), FRESH)), Reason::InvalidQuote);
+        assert_eq!(reason_for(quote((104, 1), level, FRESH)), Reason::InvalidQuote);
+    }
+}
+
+#[test]
+fn a_bad_time_costs_only_its_venue() {
+    let bid = Some(Level { price: 105, size: 1 });
+    let dated = |unix_micros| FeedLatest::Quote(Quote { bid, offer: None, unix_micros });
+    assert_eq!(reason_for(dated(i64::MAX)), Reason::InvalidQuote);
+    assert_eq!(reason_for(dated(i64::MIN)), Reason::InvalidQuote);
+    assert!(matches!(reason_for(dated(1 << 59)), Reason::FutureDated(_)));
+    assert!(matches!(reason_for(dated(-(1 << 59))), Reason::Stale(_)));
+}
+
+#[test]
+fn a_feed_can_report_its_own_trouble() {
+    assert_eq!(reason_for(FeedLatest::Unavailable("halted".into())), Reason::Unavailable("halted".into()));
+    assert_eq!(reason_for(FeedLatest::TimedOut), Reason::TimedOut);
+    assert_eq!(reason_for(FeedLatest::Canceled), Reason::TimedOut);
+    assert_eq!(reason_for(FeedLatest::Malformed), Reason::InvalidQuote);
+}
+
+#[test]
+fn a_venue_that_is_listed_twice_is_refused() {
+    let venues = [venue("IEX"), venue("IEX")];
+    let result = block_on(best_bid_offer("ACME", &venues, MAX_AGE, TIMEOUT, &SimulatedFeed::default()));
+    let Err(Error::Failed(refusal)) = result else { panic!("{result:?}") };
+    assert_eq!(refusal, BadRequest::DuplicateVenue("IEX".into()));
+    assert_eq!(refusal.to_string(), "the venue IEX is listed more than once");
+}
+
+#[test]
+fn an_error_from_the_feed_ends_the_call() {
+    struct BrokenFeed;
+    impl Feed for BrokenFeed {
+        async fn latest(&self, _: String, _: String, _: String) -> Result<FeedLatest, BoxError> {
+            Err("no credentials".into())
+        }
+    }
+
+    let result = block_on(best_bid_offer("ACME", &[venue("IEX")], MAX_AGE, TIMEOUT, &BrokenFeed));
+    let Err(Error::Call(error)) = result else { panic!("{result:?}") };
+    assert_eq!(error.cause.unwrap().to_string(), "no credentials");
+}
+
+/// Never answers, and counts the requests that have been started and that have been dropped.
+#[derive(Default)]
+struct SilentFeed {
+    started: AtomicUsize,
+    dropped: AtomicUsize,
+}
+
+struct CountOnDrop<'a>(&'a AtomicUsize);
+
+impl Drop for CountOnDrop<'_> {
+    fn drop(&mut self) {
+        self.0.fetch_add(1, SeqCst);
+    }
+}
+
+impl Feed for SilentFeed {
+    async fn latest(&self, _: String, _: String, _: String) -> Result<FeedLatest, BoxError> {
+        self.started.fetch_add(1, SeqCst);
+        let _request = CountOnDrop(&self.dropped);
+        pending().await
+    }
+}
+
+fn numbered_venues(count: usize) -> Vec<Venue> {
+    (0..count).map(|number| venue(&format!("V{number}"))).collect()
+}
+
+#[test]
+fn silent_venues_share_one_timeout_and_their_requests_are_dropped() {
+    let (feed, venues, started) = (SilentFeed::default(), numbered_venues(50), Instant::now());
+    let view = block_on(best_bid_offer("ACME", &venues, MAX_AGE, Micros::from_secs(1), &feed)).unwrap();
+
+    assert!((0.9..10.0).contains(&started.elapsed().as_secs_f64()));
+    assert_eq!((feed.started.load(SeqCst), feed.dropped.load(SeqCst)), (50, 50));
+    assert_eq!((view.market, view.excluded.len()), (Market::Empty, 50));
+    assert!(view.excluded.iter().all(|exclusion| exclusion.reason == Reason::TimedOut));
+}
+
+#[test]
+fn dropping_the_call_drops_its_requests() {
+    let (feed, venues) = (SilentFeed::default(), numbered_venues(3));
+    {
+        let mut call = pin!(best_bid_offer("ACME", &venues, MAX_AGE, TIMEOUT, &feed));
+        block_on(poll_fn(|context| {
+            assert!(call.as_mut().poll(context).is_pending());
+            if feed.started.load(SeqCst) == 3 {
+                Poll::Ready(())
+            } else {
+                Poll::Pending
+            }
+        }));
+        assert_eq!(feed.dropped.load(SeqCst), 0);
+    }
+    assert_eq!(feed.dropped.load(SeqCst), 3);
+}
+
+#[test]
+fn several_threads_can_share_a_feed() {
+    let feed = (0..8).fold(SimulatedFeed::default(), |feed, number| {
+        let answer = quote((100 + number, 1), (200, 1), FRESH);
+        feed.with_delayed(&format!("V{number}"), Duration::from_millis(20), answer)
+    });
+
+    thread::scope(|scope| {
+        for last in 0..8 {
+            // The call is made here and awaited there, as an executor with several threads may do.
+            let call = best_bid_offer("ACME", &feed.venues()[..=last], MAX_AGE, TIMEOUT, &feed);
+            scope.spawn(move || {
+                let view = block_on(call).unwrap();
+                assert_eq!(view.bid, best(100 + last as i64, 1, &[&format!("V{last}")]));
+                assert_eq!(view.offer.unwrap().size, last as i128 + 1);
+            });
+        }
+    });
+}
+
+#[test]
+fn ten_thousand_venues_with_the_largest_quotes_add_up() {
+    let feed = (0..10_000).fold(SimulatedFeed::default(), |feed, number| {
+        feed.with(&format!("V{number}"), quote((MAX_PRICE, i64::MAX), (MAX_PRICE, i64::MAX), FRESH))
+    });
+
+    let view = view_of(&feed);
+    assert_eq!((view.market, view.excluded), (Market::Locked, vec![]));
+    assert_eq!(view.bid.unwrap().size, 10_000 * i128::from(i64::MAX));
+}
