@@ -57,18 +57,27 @@ export fn best_bid_offer(
   if timeout >= max_age { fail :timeout_not_below_max_age }
   if find_duplicate(venues) is some(name) { fail :duplicate_venue(name) }
 
-  replies = tasks.limit_waits(timeout, () => tasks.map(venues, venue => {
-    Reply { venue: venue.name, answer: Feed.latest(venue.name, venue.host, symbol) }
-  }))
+  replies = tasks.limit_waits(timeout, () => tasks.map(venues, venue => ask(venue, symbol)))
 
   consolidate(replies, Clock.now(), max_age)
 }
 
+fn ask(venue: Venue, symbol: Str) -> Reply {
+  answer = Feed.latest(venue.name, venue.host, symbol)
+
+  // The deadline can't interrupt a feed that blocks its thread, so an answer may still be late.
+  Reply { venue: venue.name, answer: if is_past_deadline() { :timed_out } else { answer } }
+}
+
+// This is a function of its own so that the claims can name it.
+fn is_past_deadline() -> Bool { tasks.is_canceled() }
+
 spec fn are_answers_of(replies: [Reply], venues: [Venue]) -> Bool {
   replies.size == venues.size and every at, reply in replies {
+    is_late = reply.answer is :timed_out and is_past_deadline returned true
     reply.venue == venues[at].name
       and any Feed.latest(name, _, _) returned answer {
-        name == reply.venue and answer == reply.answer
+        name == reply.venue and (answer == reply.answer or is_late)
       }
   }
 }

@@ -102,6 +102,21 @@ fn an_error_from_the_feed_ends_the_call() {
     assert_eq!(error.cause.unwrap().to_string(), "no credentials");
 }
 
+#[test]
+fn an_answer_that_is_late_because_the_feed_blocked_is_left_out() {
+    struct BlockingFeed;
+    impl Feed for BlockingFeed {
+        async fn latest(&self, _: String, _: String, _: String) -> Result<FeedLatest, BoxError> {
+            thread::sleep(Duration::from_millis(600));
+            Ok(quote((100, 1), (101, 1), FRESH))
+        }
+    }
+
+    let timeout = Micros::from_millis(300);
+    let view = block_on(best_bid_offer("ACME", &[venue("IEX")], MAX_AGE, timeout, &BlockingFeed)).unwrap();
+    assert_eq!(view.excluded, [Exclusion { venue: "IEX".into(), reason: Reason::TimedOut }]);
+}
+
 /// Never answers, and counts the requests that have been started and that have been dropped.
 #[derive(Default)]
 struct SilentFeed {
