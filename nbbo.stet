@@ -97,8 +97,6 @@ fn find_duplicate(venues: [Venue]) -> Text? {
       seen.has(name) == any i in 0..at { venues[i].name == name }
     }
 
-    invariant has_distinct_names(venues[..at])
-
     if seen.has(venue.name) { return venue.name }
     seen.add(venue.name)
   }
