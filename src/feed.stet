@@ -40,7 +40,21 @@ pub port Feed {
     guarded claim if result is :quote(quote) { quote.is_sane() }
 }
 
+// What README.md calls a valid quote. Its limits are written out, so that they don't follow a slip
+// in the code's.
+pub spec fn is_valid(quote: Quote) -> Bool {
+  is_valid_side(quote.bid)
+    and is_valid_side(quote.offer)
+    and -(1 << 59) <= quote.unix_micros <= 1 << 59
+}
+
+spec fn is_valid_side(side: Level?) -> Bool {
+  if side is some(level) { 0 < level.price <= 1_000_000_000_000 and level.size > 0 } else { true }
+}
+
 pub fn Quote.is_sane(self) -> Bool {
+  claim result == is_valid(self)
+
   is_sane_side(@bid)
     and is_sane_side(@offer)
     and Moment.checked_from_micros(@unix_micros) is not none

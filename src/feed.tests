@@ -34,3 +34,9 @@ test "a time that no clock could show spoils the quote" {
   unix_micros = each(nanoseconds_by_mistake, Int.max_value(), Int.min_value())
   expect not Quote { bid: none, offer: none, unix_micros }.is_sane()
 }
+
+test "a time is sane up to about 18,000 years from 1970, and no further" {
+  sign = each(1, -1)
+  expect Quote { bid: none, offer: none, unix_micros: sign * (1 << 59) }.is_sane()
+  expect not Quote { bid: none, offer: none, unix_micros: sign * ((1 << 59) + 1) }.is_sane()
+}
