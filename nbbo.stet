@@ -39,6 +39,9 @@ export fn best_bid_offer(
 ) waits -> Nbbo fails BadRequest {
   claim succeeds == (0s < timeout < max_age and has_distinct_names(venues))
   claim if fails { Feed.latest never called }
+  claim if fails :timeout_not_positive { timeout <= 0s }
+  claim if fails :timeout_not_below_max_age { timeout >= max_age }
+  claim if fails :duplicate_venue(name) { is_repeated(name, venues) }
 
   // The result is worked out from what each venue really answered, under the caller's limit.
   claim if succeeds { consolidate returned result }
@@ -88,8 +91,15 @@ spec fn has_distinct_names(venues: [Venue]) -> Bool {
   }
 }
 
+spec fn is_repeated(name: Str, venues: [Venue]) -> Bool {
+  any later in 0..venues.size {
+    venues[later].name == name and any earlier in 0..later { venues[earlier].name == name }
+  }
+}
+
 fn find_duplicate(venues: [Venue]) -> Text? {
   claim (result is none) == has_distinct_names(venues)
+  claim if result is some(name) { is_repeated(name, venues) }
 
   var seen = Set<Text>()
   for at, venue in venues {
