@@ -21,4 +21,4 @@
 - A venue whose own bid is at or above its own offer still counts, so the market shows as locked or crossed.
 - Venues are told apart by their exact names. Several may share a host.
 - An empty list of venues gives an empty market, and isn't an error.
-- A feed that blocks its thread holds up the call, and every answer that arrives after the deadline counts as timed out.
+- Every venue is asked, and its timeout runs from then. A feed that blocks its thread holds up the call, and an answer that's only seen after its venue's timeout counts as timed out.

@@ -29,7 +29,7 @@ BadRequest is Shown {
 
 // Asks every venue for its quote at once, and returns the best bid and offer among the fresh ones.
 //
-// `max_age` is the staleness limit, and `timeout` is how long the feeds have to answer. Ages are
+// `max_age` is the staleness limit, and `timeout` is how long each feed has to answer. Ages are
 // measured when the waiting is over, so keep the timeout well below the limit.
 export fn best_bid_offer(
   symbol: Str,
@@ -60,16 +60,19 @@ export fn best_bid_offer(
   if timeout >= max_age { fail :timeout_not_below_max_age }
   if find_duplicate(venues) is some(name) { fail :duplicate_venue(name) }
 
-  replies = tasks.limit_waits(timeout, () => tasks.map(venues, venue => ask(venue, symbol)))
-
+  replies = tasks.map(venues, venue => ask(venue, symbol, timeout))
   consolidate(replies, Clock.now(), max_age)
 }
 
-fn ask(venue: Venue, symbol: Str) -> Reply {
-  answer = Feed.latest(venue.name, venue.host, symbol)
+// Each venue has a deadline of its own. Under a shared one, a feed that blocked its thread would
+// use up the time of the venues after it, and they would never be asked.
+fn ask(venue: Venue, symbol: Str, timeout: Duration) -> Reply {
+  tasks.limit_waits(timeout, () => {
+    answer = Feed.latest(venue.name, venue.host, symbol)
 
-  // The deadline can't interrupt a feed that blocks its thread, so an answer may still be late.
-  Reply { venue: venue.name, answer: if is_past_deadline() { :timed_out } else { answer } }
+    // The deadline can't interrupt a feed that blocks its thread, so an answer may still be late.
+    Reply { venue: venue.name, answer: if is_past_deadline() { :timed_out } else { answer } }
+  })
 }
 
 // This is a function of its own so that the claims can name it.

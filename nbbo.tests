@@ -3,8 +3,16 @@ import ./src/book { Best }
 import ./src/consolidation { Exclusion }
 import ./src/feed { Level, Quote }
 
-// How a fake venue behaves. It makes its quote `age` before it answers.
-data Script { name: Text, bid: Int, offer: Int, delay: Duration = 0s, age: Duration = 0s }
+// How a fake venue behaves. It blocks the thread for `blocks`, and then waits for `delay`. It makes
+// its quote `age` before it answers.
+data Script {
+  name: Text,
+  bid: Int,
+  offer: Int,
+  blocks: Duration = 0s,
+  delay: Duration = 0s,
+  age: Duration = 0s,
+}
 
 type FakeFeed { scripts: List<Script> }
 
@@ -12,7 +20,8 @@ FakeFeed is Feed {
   fn latest(self, venue: Str, _host: Str, _symbol: Str) -> Feed.latest {
     script =
       @scripts.first_where(each => each.name == venue) else return :unavailable("unknown venue")
-    if tasks.sleep(script.delay) is not :woke { return :canceled }
+    if script.blocks > 0s { Timer.block_core(script.blocks) }
+    if script.delay > 0s and tasks.sleep(script.delay) is not :woke { return :canceled }
     :quote(Quote {
       bid: Level { price: script.bid, size: 100 },
       offer: Level { price: script.offer, size: 200 },
@@ -25,10 +34,9 @@ fn venues_named(names: [Text]) -> List<Venue> {
   names.map(name => Venue { name, host: "{name}.example" })
 }
 
-// Asks the scripted venues, with a staleness limit of 2 s and a timeout of 500 ms.
-fn view_of(scripts: [Script]) -> Nbbo {
+fn view_of(scripts: [Script], max_age: Duration = 2s, timeout: Duration = 500ms) -> Nbbo {
   with Feed = FakeFeed { scripts } {
-    best_bid_offer("ACME", venues_named(scripts.map(script => script.name)), 2s, 500ms)
+    best_bid_offer("ACME", venues_named(scripts.map(script => script.name)), max_age, timeout)
   }
 }
 
@@ -61,6 +69,28 @@ test "a slow venue costs only itself and the timeout" {
   expect Clock.now() - started == 500ms
   expect view.bid == Best { price: 100, size: 100, venues: ["IEX"] }
   expect view.excluded == [Exclusion { venue: "ARCA", reason: :timed_out }]
+}
+
+test "a feed that blocks doesn't keep the venues after it from being asked" {
+  sim.set_max_delay(0ms)
+  var scripts = ["A", "C"].map(name => Script { name, bid: 100, offer: 101 })
+  scripts.insert(each(0, 1, 2), Script { name: "B", bid: 105, offer: 106, blocks: 250ms })
+  view = view_of(scripts, timeout: 100ms)
+  expect view.bid == Best { price: 100, size: 200, venues: ["A", "C"] }
+  expect view.excluded == [Exclusion { venue: "B", reason: :timed_out }]
+}
+
+test "a venue that's asked after a feed has blocked still gets its whole timeout" {
+  sim.set_max_delay(0ms)
+  scripts = [
+    Script { name: "B", bid: 105, offer: 106, blocks: 250ms },
+    Script { name: "A", bid: 100, offer: 101, delay: 99ms },
+    Script { name: "C", bid: 105, offer: 106, delay: 101ms },
+  ]
+
+  view = view_of(scripts, timeout: 100ms)
+  expect view.bid?.venues == ["A"]
+  expect view.excluded == ["B", "C"].map(venue => Exclusion { venue, reason: :timed_out })
 }
 
 test "a quote can go stale while a slower venue is awaited" {

@@ -117,6 +117,43 @@ fn an_answer_that_is_late_because_the_feed_blocked_is_left_out() {
     assert_eq!(view.excluded, [Exclusion { venue: "IEX".into(), reason: Reason::TimedOut }]);
 }
 
+/// Blocks its thread for a while when it's asked for venue B, and then answers as the other feed does.
+struct BlocksOnB(Duration, SimulatedFeed);
+
+impl Feed for BlocksOnB {
+    async fn latest(&self, venue: String, host: String, symbol: String) -> Result<FeedLatest, BoxError> {
+        if venue == "B" {
+            thread::sleep(self.0);
+        }
+        self.1.latest(venue, host, symbol).await
+    }
+}
+
+/// Venues A, B and C, where A and C answer after `delay`, and B has the best bid but blocks.
+fn blocking_on_b(blocks: Duration, delay: Duration) -> BlocksOnB {
+    let feed = SimulatedFeed::default()
+        .with_delayed("A", delay, quote((100, 1), (110, 1), FRESH))
+        .with("B", quote((105, 1), (110, 1), FRESH))
+        .with_delayed("C", delay, quote((100, 2), (110, 1), FRESH));
+    BlocksOnB(blocks, feed)
+}
+
+#[test]
+fn a_feed_that_blocks_does_not_keep_later_venues_from_being_asked() {
+    let (at_once, soon) = (Duration::ZERO, Duration::from_millis(10));
+    for (order, delay) in [
+        (["B", "A", "C"], at_once),
+        (["A", "B", "C"], at_once),
+        (["A", "C", "B"], at_once),
+        (["B", "A", "C"], soon),
+    ] {
+        let (feed, timeout) = (blocking_on_b(Duration::from_millis(750), delay), Micros::from_millis(500));
+        let view = block_on(best_bid_offer("ACME", &order.map(venue), MAX_AGE, timeout, &feed)).unwrap();
+        assert_eq!(view.bid, best(100, 3, &["A", "C"]), "{order:?}");
+        assert_eq!(view.excluded, [Exclusion { venue: "B".into(), reason: Reason::TimedOut }]);
+    }
+}
+
 /// Never answers, and counts the requests that have been started and that have been dropped.
 #[derive(Default)]
 struct SilentFeed {
