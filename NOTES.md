@@ -15,6 +15,7 @@
 6. A venue that's silent, down or sending nonsense costs me only that venue, and no more time than my timeout.
 
 ## Other rules
+- A timeout is rounded up to a whole millisecond.
 - A quote whose age is exactly the limit is fresh.
 - A venue may quote one side or neither. It isn't listed as left out for that.
 - One bad side spoils the whole quote.

@@ -8,6 +8,10 @@ import ./src/feed { Feed, Venue }
 
 claim never uses Feed except [best_bid_offer]
 
+// Nothing but `ask` sets a deadline, and nothing sleeps or cancels a request.
+claim never uses tasks except [tasks.map, ask]
+claim never uses Timer
+
 // Why a call was refused. No feed has been asked.
 pub type BadRequest =
   // Two venues have this name, so its shares would be counted twice.
@@ -43,8 +47,15 @@ export fn best_bid_offer(
   claim if fails :timeout_not_below_max_age { timeout >= max_age }
   claim if fails :duplicate_venue(name) { is_repeated(name, venues) }
 
-  // The result is worked out from what each venue really answered, under the caller's limit.
-  claim if succeeds { consolidate returned result }
+  // The result is worked out from what each venue really answered, under the caller's limits.
+  claim if succeeds {
+    consolidate returned result and Feed.latest.calls.size == venues.size
+  }
+
+  claim before ask(venue, asked_for, time_allowed) {
+    venues.has(venue) and asked_for == symbol and time_allowed == timeout
+  }
+
   claim before Feed.latest(name, host, asked_for) {
     asked_for == symbol and any venue in venues { venue.name == name and venue.host == host }
   }
@@ -52,6 +63,9 @@ export fn best_bid_offer(
   claim before consolidate(replies, now, limit) {
     limit == max_age and last Clock.now returned now and are_answers_of(replies, venues)
   }
+
+  // No venue has to queue behind another, which would add their timeouts together.
+  claim before tasks.Tasks.room(most) { most >= venues.size }
 
   // The clock is read last, so time that's spent waiting counts toward every quote's age.
   claim before Feed.latest(_, _, _) { Clock.now never called }
@@ -67,24 +81,48 @@ export fn best_bid_offer(
 // Each venue has a deadline of its own. Under a shared one, a feed that blocked its thread would
 // use up the time of the venues after it, and they would never be asked.
 fn ask(venue: Venue, symbol: Str, timeout: Duration) -> Reply {
+  proved require timeout > 0s
+  claim result.venue == venue.name
+  claim Feed.latest.calls.size == 1 and Feed.latest(venue.name, venue.host, symbol) called
+
+  // The feed is asked under one deadline, which is `timeout` away. A claim can't name
+  // `tasks.limit_waits`, so these name the operations that it makes.
+  claim before tasks.Tasks.enter_scope(kind, ms) {
+    kind is :limit and ms == deadline_in_ms(timeout)
+  }
+
+  claim before Feed.latest(_, _, _) {
+    tasks.Tasks.enter_scope called and tasks.Tasks.leave_scope never called
+  }
+
+  claim never uses tasks except [tasks.limit_waits, tasks.is_canceled, Feed]
+
+  // Its answer is passed on as it is, unless that deadline had passed when it came.
+  claim before tasks.Tasks.canceled() {
+    Feed.latest returned _ and tasks.Tasks.leave_scope never called
+  }
+
+  claim any Feed.latest(_, _, _) returned answer {
+    any tasks.Tasks.canceled() returned is_late {
+      if is_late { result.answer is :timed_out } else { result.answer == answer }
+    }
+  }
+
   tasks.limit_waits(timeout, () => {
     answer = Feed.latest(venue.name, venue.host, symbol)
 
     // The deadline can't interrupt a feed that blocks its thread, so an answer may still be late.
-    Reply { venue: venue.name, answer: if is_past_deadline() { :timed_out } else { answer } }
+    Reply { venue: venue.name, answer: if tasks.is_canceled() { :timed_out } else { answer } }
   })
 }
 
-// This is a function of its own so that the claims can name it.
-fn is_past_deadline() -> Bool { tasks.is_canceled() }
+// The runtime counts in whole milliseconds, and no further than 557 years.
+spec fn deadline_in_ms(timeout: Duration) -> Int { min(timeout.micros().ceil_div(1000), 1 << 44) }
 
 spec fn are_answers_of(replies: [Reply], venues: [Venue]) -> Bool {
   replies.size == venues.size and every at, reply in replies {
-    is_late = reply.answer is :timed_out and is_past_deadline returned true
     reply.venue == venues[at].name
-      and any Feed.latest(name, _, _) returned answer {
-        name == reply.venue and (answer == reply.answer or is_late)
-      }
+      and any ask(venue, _, _) returned answered { venue == venues[at] and answered == reply }
   }
 }
 

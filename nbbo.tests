@@ -71,6 +71,41 @@ test "a slow venue costs only itself and the timeout" {
   expect view.excluded == [Exclusion { venue: "ARCA", reason: :timed_out }]
 }
 
+test "the wait is as long as the caller's timeout, however short or long that is" {
+  sim.set_max_delay(0ms)
+  timeout = each(2ms, 999ms, 1.5s, 90s, 100h)
+  started = Clock.now()
+  scripts = [
+    Script { name: "ARCA", bid: 105, offer: 106, delay: timeout + 1ms },
+    Script { name: "IEX", bid: 100, offer: 101, delay: timeout - 1ms },
+  ]
+
+  view = view_of(scripts, timeout * 2, timeout)
+  expect Clock.now() - started == timeout
+  expect view.bid?.venues == ["IEX"]
+  expect view.excluded == [Exclusion { venue: "ARCA", reason: :timed_out }]
+}
+
+test "any number of silent venues cost one timeout between them" {
+  sim.set_max_delay(0ms)
+  started = Clock.now()
+  view = view_of(List.filled_by(300, i => Script { name: "V{i}", bid: 1, offer: 2, delay: 1h }))
+  expect Clock.now() - started == 500ms
+  expect view.excluded.count(exclusion => exclusion.reason is :timed_out) == 300
+}
+
+test "a timeout is rounded up to a whole millisecond" {
+  sim.set_max_delay(0ms)
+  started = Clock.now()
+  scripts = [
+    Script { name: "ARCA", bid: 105, offer: 106, delay: 1h },
+    Script { name: "IEX", bid: 100, offer: 101 },
+  ]
+
+  expect view_of(scripts, timeout: each(1us, 999us)).bid?.venues == ["IEX"]
+  expect Clock.now() - started == 1ms
+}
+
 test "a feed that blocks doesn't keep the venues after it from being asked" {
   sim.set_max_delay(0ms)
   var scripts = ["A", "C"].map(name => Script { name, bid: 100, offer: 101 })

@@ -117,6 +117,13 @@ fn an_answer_that_is_late_because_the_feed_blocked_is_left_out() {
     assert_eq!(view.excluded, [Exclusion { venue: "IEX".into(), reason: Reason::TimedOut }]);
 }
 
+#[test]
+fn a_slow_answer_counts_if_it_is_within_the_timeout() {
+    let answer = quote((100, 1), (101, 1), FRESH);
+    let view = view_of(&SimulatedFeed::default().with_delayed("IEX", Duration::from_millis(1500), answer));
+    assert_eq!((view.bid, view.excluded), (best(100, 1, &["IEX"]), vec![]));
+}
+
 /// Blocks its thread for a while when it's asked for venue B, and then answers as the other feed does.
 struct BlocksOnB(Duration, SimulatedFeed);
 
