@@ -41,9 +41,18 @@ pub spec fn is_best(found: Best?, side: Side, entries: [Entry]) -> Bool {
     and best.venues == at_best.map(entry => entry.venue)
 }
 
+pub spec fn has_no_repeats(names: [Text]) -> Bool {
+  every later in 0..names.size {
+    every earlier in 0..later { names[earlier] != names[later] }
+  }
+}
+
 pub fn find_best(side: Side, entries: [Entry]) -> Best? {
   claim is_best(result, side, entries)
   claim if result is some(best) and entries.all(entry => entry.size > 0) { best.size > 0 }
+  claim if result is some(best) and has_no_repeats(entries.map(entry => entry.venue)) {
+    has_no_repeats(best.venues)
+  }
 
   prices = entries.map(entry => entry.price)
   price = try match side {

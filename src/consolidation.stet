@@ -1,6 +1,7 @@
 // Turns the venues' answers into one view of the market.
 
 import ./book { Best, Entry, Market, Side }
+import ./feed { Quote }
 import ./screening { Answer, Reason, fresh_quote }
 
 pub data Reply { venue: Text, answer: Answer }
@@ -53,7 +54,32 @@ spec fn is_tradable(
     and is_recent_at_each_venue
 }
 
+// The venue isn't left out, and the desk isn't shown a worse price than one that it quotes.
+spec fn is_honored(venue: Str, quote: Quote, view: Nbbo) -> Bool {
+  is_bid_met = if quote.bid is some(level) {
+    view.bid is some(best) and best.price >= level.price
+  } else {
+    true
+  }
+
+  is_offer_met = if quote.offer is some(level) {
+    view.offer is some(best) and best.price <= level.price
+  } else {
+    true
+  }
+
+  is_bid_met and is_offer_met and every exclusion in view.excluded { exclusion.venue != venue }
+}
+
+pub spec fn is_one_per_venue(replies: [Reply]) -> Bool {
+  every later in 0..replies.size {
+    every earlier in 0..later { replies[earlier].venue != replies[later].venue }
+  }
+}
+
 pub fn consolidate(replies: [Reply], now: Moment, max_age: Duration) -> Nbbo {
+  proved require is_one_per_venue(replies)
+
   spec unusable = replies.filter(reply => fresh_quote(reply.answer, now, max_age) is none)
 
   claim book.is_best(result.bid, :bid, fresh_entries(replies, :bid, now, max_age))
@@ -71,10 +97,31 @@ pub fn consolidate(replies: [Reply], now: Moment, max_age: Duration) -> Nbbo {
   claim if result.bid is some(best) { is_tradable(best, :bid, replies, now, max_age) }
   claim if result.offer is some(best) { is_tradable(best, :offer, replies, now, max_age) }
 
+  // A venue with a recent quote is never lost because of what the other venues answered.
+  claim every reply in replies {
+    if reply.answer is :quote(quote)
+        and (now.micros() - quote.unix_micros).abs() <= max_age.micros() {
+      is_honored(reply.venue, quote, result)
+    }
+  }
+
+  // No venue's shares are counted twice.
+  claim if result.bid is some(best) { book.has_no_repeats(best.venues) }
+  claim if result.offer is some(best) { book.has_no_repeats(best.venues) }
+
   var bids = List<Entry>(), offers = List<Entry>(), excluded = List<Exclusion>()
   for at, reply in replies {
     invariant bids == fresh_entries(replies[..at], :bid, now, max_age)
     invariant offers == fresh_entries(replies[..at], :offer, now, max_age)
+    invariant book.has_no_repeats(bids.map(entry => entry.venue))
+    invariant book.has_no_repeats(offers.map(entry => entry.venue))
+    invariant every entry in bids {
+      any i in 0..at { replies[i].venue == entry.venue }
+    }
+
+    invariant every entry in offers {
+      any i in 0..at { replies[i].venue == entry.venue }
+    }
 
     venue = reply.venue
     match screening.screen(reply.answer, now, max_age) {

@@ -1,4 +1,4 @@
-import ./feed { Level, Quote }
+import ./feed { Level }
 
 const now = Moment.from_seconds(1_800_000_000)
 
