@@ -2,7 +2,6 @@
 
 ## Open questions
 - **How long is "in time"?** SPEC.md gives no figure, so the caller passes a timeout. It has to be shorter than the staleness limit, or waiting for one silent venue would make every other venue's quote stale.
-- **When is a quote's age measured?** Once, after the last feed has answered or timed out. So a quote that was fresh on arrival can go stale while a slower venue is awaited.
 - **What about a quote that's dated in the future?** Clocks differ, so it counts if it's ahead by no more than the staleness limit. Beyond that its venue is left out, since a frozen feed with a fast clock would otherwise look fresh.
 - **What's a sane price?** From 1 to 10^12 ticks. That refuses zero, negative prices, and the huge numbers that some feeds send to mean "no price".
 
@@ -12,10 +11,11 @@
 3. The size at a best price is the sum of the fresh sizes at that price, with no venue counted twice, and the venues named are the ones that quote it.
 4. The market is marked locked exactly when the best bid equals the best offer, and crossed exactly when the bid is higher.
 5. Every venue that's left out is listed with the reason, and no other venue is.
-6. A venue that's silent, down or sending nonsense costs me only that venue, and no more time than my timeout.
+6. A venue that's silent, down or sending nonsense costs me only that venue, and no more time than my timeout. But rule 1 comes first, so a quote that passes my limit while such a venue is awaited is left out too. That only happens to a quote that had less time to spare than the wait took.
 
 ## Other rules
 - A timeout is rounded up to a whole millisecond.
+- Ages are measured once, after the last feed has answered or timed out. The wait isn't cut short to save an aging quote, since that would time out a venue that answers in time.
 - A quote whose age is exactly the limit is fresh.
 - A venue may quote one side or neither. It isn't listed as left out for that.
 - One bad side spoils the whole quote.

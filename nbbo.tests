@@ -2,6 +2,7 @@ import sim
 import ./src/book { Best }
 import ./src/consolidation { Exclusion }
 import ./src/feed { Level, Quote }
+import ./src/screening { Reason }
 
 // How a fake venue behaves. It blocks the thread for `blocks`, and then waits for `delay`. It makes
 // its quote `age` before it answers.
@@ -137,6 +138,29 @@ test "a quote can go stale while a slower venue is awaited" {
 
   expect view.bid?.venues == ["IEX"]
   expect view.excluded == [Exclusion { venue: "ARCA", reason: :stale(2.2s) }]
+}
+
+// Asks for a quote of this age, beside a venue that's silent or alone, and says why it's left out.
+fn reason_after_waiting(age: Duration, has_silent_neighbor: Bool) -> Reason? {
+  sim.set_max_delay(0ms)
+  var scripts: List<Script> = [Script { name: "IEX", bid: 100, offer: 101, age }]
+  if has_silent_neighbor {
+    scripts.push(Script { name: "ARCA", bid: 99, offer: 102, delay: 1h })
+  }
+
+  view = view_of(scripts, max_age: 1s, timeout: 500ms)
+  reason = view.excluded.first_where(exclusion => exclusion.venue == "IEX")?.reason
+  expect (view.bid is none) == (reason is not none)
+  reason
+}
+
+// Rule 1 comes before rule 6, but only for a quote that has less than the timeout to spare.
+test reason_after_waiting {
+  600ms, false      => none
+  1s, false         => none
+  500ms, true       => none
+  500ms + 1us, true => :stale(1s + 1us)
+  600ms, true       => :stale(1.1s)
 }
 
 test "a venue with no quote is listed with its feed's explanation"

@@ -1,6 +1,7 @@
 // Rules that no single function of the library can claim. Nothing here is built into it.
 
 import ./src/feed { Feed, Quote }
+import ./src/screening
 
 type FixedFeed { quote: Quote } where quote.is_sane()
 
@@ -15,4 +16,15 @@ pub fn receive_valid_quote(venue: Str, host: Str, symbol: Str, quote: Quote) {
   claim never panics
 
   with Feed = FixedFeed { quote } { _ = Feed.latest(venue, host, symbol) }
+}
+
+// Waiting for slower venues can only make a quote stale if it had less than that wait to spare.
+pub proof fn survives_waiting(quote: Quote, asked_at: Moment, now: Moment, max_age: Duration) {
+  spec waited = now.micros() - asked_at.micros()
+  spec age_when_asked = asked_at.micros() - quote.unix_micros
+
+  require waited >= 0 and age_when_asked >= -max_age.micros()
+
+  claim (screening.fresh_quote(:quote(quote), now, max_age) == quote)
+    == (age_when_asked <= max_age.micros() - waited)
 }
