@@ -34,7 +34,7 @@ export const max_price = 1_000_000_000_000
 // Fetches quotes. Calls for all the venues are under way at once, so none may block its thread.
 pub port Feed {
   // Returns the venue's latest quote for the symbol. If there's none to be had, return
-  // `unavailable` and say why, since an error ends the whole call.
+  // `unavailable` and say why. The crate in rust/ does that for a feed's errors and panics.
   latest(venue: Str, host: Str, symbol: Str) dials host within forever
     -> quote(Quote) | unavailable(Text)
     guarded claim if result is :quote(quote) { quote.is_sane() }

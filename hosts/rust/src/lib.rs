@@ -1,11 +1,11 @@
 //! Simulated quote feeds for the demo and the tests. A real `Feed` would connect to each host.
 
+use nbbo::{stet::BoxError, Feed, FeedLatest, Level, Quote, Venue};
 use std::collections::BTreeMap;
 use std::future::poll_fn;
 use std::task::Poll;
 use std::thread;
 use std::time::{Duration, Instant, SystemTime, UNIX_EPOCH};
-use stet_nbbo::{stet::BoxError, Feed, FeedLatest, Level, Quote, Venue};
 
 /// Gives each venue's prepared answer after that venue's delay.
 #[derive(Default)]
@@ -32,10 +32,7 @@ impl SimulatedFeed {
 
 impl Feed for SimulatedFeed {
     async fn latest(&self, venue: String, _host: String, _symbol: String) -> Result<FeedLatest, BoxError> {
-        // An `Err` would end the whole call, so one venue's trouble is reported as an answer.
-        let Some((delay, answer)) = self.answers.get(&venue) else {
-            return Ok(FeedLatest::Unavailable("unknown venue".into()));
-        };
+        let (delay, answer) = self.answers.get(&venue).ok_or("unknown venue")?;
         sleep(*delay).await;
         Ok(answer.clone())
     }

@@ -1,9 +1,9 @@
 //! Prints the best bid and offer across six simulated venues, three of which are in trouble.
 
 use desk::{quote, SimulatedFeed};
+use nbbo::stet::{block_on, Micros};
+use nbbo::{best_bid_offer, Best, Reason};
 use std::{error::Error, time::Duration};
-use stet_nbbo::stet::{block_on, Micros};
-use stet_nbbo::{best_bid_offer, Best, Reason};
 
 fn main() -> Result<(), Box<dyn Error>> {
     let fresh = Duration::ZERO;

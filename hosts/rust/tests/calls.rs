@@ -1,14 +1,14 @@
 //! Calls the built library as a risk tool would. These use the real clock, so the margins are wide.
 
 use desk::{quote, venue, SimulatedFeed};
+use nbbo::stet::{block_on, BoxError, Error, Micros};
+use nbbo::*;
 use std::future::{pending, poll_fn, Future};
 use std::pin::pin;
 use std::sync::atomic::{AtomicUsize, Ordering::SeqCst};
 use std::task::Poll;
 use std::thread;
 use std::time::{Duration, Instant};
-use stet_nbbo::stet::{block_on, BoxError, Error, Micros};
-use stet_nbbo::*;
 
 const FRESH: Duration = Duration::ZERO;
 const HOUR: Duration = Duration::from_secs(3600);
@@ -88,18 +88,59 @@ fn a_venue_that_is_listed_twice_is_refused() {
     assert_eq!(refusal.to_string(), "the venue IEX is listed more than once");
 }
 
-#[test]
-fn an_error_from_the_feed_ends_the_call() {
-    struct BrokenFeed;
-    impl Feed for BrokenFeed {
-        async fn latest(&self, _: String, _: String, _: String) -> Result<FeedLatest, BoxError> {
-            Err("no credentials".into())
+/// Answers as the other feed does, but returns an error in place of DOWN's answer, and panics in place
+/// of GARBLED's. It panics for EAGER before it has even returned a future.
+struct BrokenFeed(SimulatedFeed);
+
+impl Feed for BrokenFeed {
+    fn latest(
+        &self,
+        venue: String,
+        host: String,
+        symbol: String,
+    ) -> impl Future<Output = Result<FeedLatest, BoxError>> {
+        assert_ne!(venue, "EAGER");
+        async move {
+            let answer = self.0.latest(venue.clone(), host, symbol).await;
+            match venue.as_str() {
+                "DOWN" => Err("connection refused".into()),
+                "GARBLED" => panic!("can't parse the quote"),
+                _ => answer,
+            }
         }
     }
+}
 
-    let result = block_on(best_bid_offer("ACME", &[venue("IEX")], MAX_AGE, TIMEOUT, &BrokenFeed));
+/// A broken venue that fails after 10 ms, and IEX, whose request is still under way by then.
+fn broken_beside_iex(broken: &str) -> BrokenFeed {
+    let feed = SimulatedFeed::default()
+        .with_delayed(broken, Duration::from_millis(10), quote((105, 1), (106, 1), FRESH))
+        .with_delayed("IEX", Duration::from_millis(50), quote((100, 1), (110, 2), FRESH));
+    BrokenFeed(feed)
+}
+
+#[test]
+fn an_error_or_a_panic_in_the_feed_costs_only_its_venue() {
+    for (broken, why) in
+        [("DOWN", "connection refused"), ("GARBLED", "its feed panicked"), ("EAGER", "its feed panicked")]
+    {
+        for order in [[broken, "IEX"], ["IEX", broken]] {
+            let feed = broken_beside_iex(broken);
+            let view = block_on(best_bid_offer("ACME", &order.map(venue), MAX_AGE, TIMEOUT, &feed)).unwrap();
+            assert_eq!((view.bid, view.offer), (best(100, 1, &["IEX"]), best(110, 2, &["IEX"])));
+            let reason = Reason::Unavailable(why.into());
+            assert_eq!(view.excluded, [Exclusion { venue: broken.into(), reason }]);
+        }
+    }
+}
+
+/// This is why callers use the crate in rust/, and not the generated one.
+#[test]
+fn an_error_from_the_feed_ends_a_call_of_the_generated_crate() {
+    let feed = broken_beside_iex("DOWN");
+    let result = block_on(stet_nbbo::best_bid_offer("ACME", feed.0.venues(), MAX_AGE, TIMEOUT, &feed));
     let Err(Error::Call(error)) = result else { panic!("{result:?}") };
-    assert_eq!(error.cause.unwrap().to_string(), "no credentials");
+    assert_eq!(error.cause.unwrap().to_string(), "connection refused");
 }
 
 #[test]

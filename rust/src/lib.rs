@@ -1,0 +1,50 @@
+//! Builds the best bid and offer for an instrument from the quotes of several venues.
+//!
+//! This is a thin layer over `stet_nbbo`, the crate that Stet generates. That crate ends the whole call
+//! if a feed returns an error or panics, before any Stet code can see it, so those are caught here.
+
+#![forbid(unsafe_code)]
+
+use std::future::{poll_fn, Future};
+use std::panic::{catch_unwind, AssertUnwindSafe};
+use std::pin::pin;
+use std::task::Poll;
+use stet_nbbo::stet::{BoxError, Error, Micros};
+
+pub use stet_nbbo::{mirror, stet, MAX_PRICE};
+pub use stet_nbbo::{BadRequest, Best, Exclusion, Market, Nbbo, Reason};
+pub use stet_nbbo::{Feed, FeedLatest, Level, Quote, Venue};
+
+/// Asks every venue for its quote at once, and returns the best bid and offer among the fresh ones.
+///
+/// `max_age` is the staleness limit, and `timeout` is how long each feed has to answer. Ages are
+/// measured when the waiting is over, so keep the timeout well below the limit.
+///
+/// If `feed` returns an error or panics, just that venue is left out, as [`Reason::Unavailable`].
+pub async fn best_bid_offer(
+    symbol: &str,
+    venues: &[Venue],
+    max_age: Micros,
+    timeout: Micros,
+    feed: &impl Feed,
+) -> Result<Nbbo, Error<BadRequest>> {
+    stet_nbbo::best_bid_offer(symbol, venues, max_age, timeout, &Contained(feed)).await
+}
+
+/// A feed that never returns an error or panics.
+struct Contained<'a, F>(&'a F);
+
+impl<F: Feed> Feed for Contained<'_, F> {
+    async fn latest(&self, venue: String, host: String, symbol: String) -> Result<FeedLatest, BoxError> {
+        // The call is inside the block, since a feed can also panic before it returns its future.
+        let mut request = pin!(async {
+            let answer = self.0.latest(venue, host, symbol).await;
+            answer.unwrap_or_else(|error| FeedLatest::Unavailable(error.to_string()))
+        });
+        let answer = poll_fn(|context| {
+            catch_unwind(AssertUnwindSafe(|| request.as_mut().poll(context)))
+                .unwrap_or_else(|_| Poll::Ready(FeedLatest::Unavailable("its feed panicked".into())))
+        });
+        Ok(answer.await)
+    }
+}
