@@ -4,6 +4,7 @@
 - **How long is "in time"?** SPEC.md gives no figure, so the caller passes a timeout. It has to be shorter than the staleness limit, or waiting for one silent venue would make every other venue's quote stale.
 - **What about a quote that's dated in the future?** Clocks differ, so it counts if it's ahead by no more than the staleness limit. Beyond that its venue is left out, since a frozen feed with a fast clock would otherwise look fresh.
 - **What's a sane price?** From 1 to 10^12 ticks. That refuses zero, negative prices, and the huge numbers that some feeds send to mean "no price".
+- **Should every request run on a thread of its own?** Nothing can interrupt a feed that blocks the caller's thread, so rule 6 only holds in full for such a feed if it's wrapped in `OnThreads`. That isn't the default, since it costs a thread for each request, and an async client that needs its runtime's context wouldn't work there.
 
 ## Rules that must always hold
 1. A quote that's older than my limit never sets a price, adds to a size or puts its venue at the best price.
@@ -23,4 +24,5 @@
 - A venue whose own bid is at or above its own offer still counts, so the market shows as locked or crossed.
 - Venues are told apart by their exact names. Several may share a host.
 - An empty list of venues gives an empty market, and isn't an error.
-- Every venue is asked, and its timeout runs from then. A feed that blocks its thread holds up the call, and an answer that's only seen after its venue's timeout counts as timed out.
+- Every venue is asked, and its timeout runs from then. An answer that's only seen after that timeout counts as timed out, even if the thread was held up by another feed.
+- Under `OnThreads`, a venue that already has its limit of threads is listed as unavailable, without being asked.

@@ -5,12 +5,15 @@
 
 #![forbid(unsafe_code)]
 
+mod on_threads;
+
 use std::future::{poll_fn, Future};
 use std::panic::{catch_unwind, AssertUnwindSafe};
 use std::pin::pin;
 use std::task::Poll;
 use stet_nbbo::stet::{BoxError, Error, Micros};
 
+pub use on_threads::OnThreads;
 pub use stet_nbbo::{mirror, stet, MAX_PRICE};
 pub use stet_nbbo::{BadRequest, Best, Exclusion, Market, Nbbo, Reason};
 pub use stet_nbbo::{Feed, FeedLatest, Level, Quote, Venue};
@@ -20,7 +23,8 @@ pub use stet_nbbo::{Feed, FeedLatest, Level, Quote, Venue};
 /// `max_age` is the staleness limit, and `timeout` is how long each feed has to answer. Ages are
 /// measured when the waiting is over, so keep the timeout well below the limit.
 ///
-/// If `feed` returns an error or panics, just that venue is left out, as [`Reason::Unavailable`].
+/// If `feed` returns an error or panics, just that venue is left out, as [`Reason::Unavailable`]. If it
+/// may block its thread, wrap it in [`OnThreads`].
 pub async fn best_bid_offer(
     symbol: &str,
     venues: &[Venue],

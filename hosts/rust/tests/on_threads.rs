@@ -1,0 +1,128 @@
+//! Tests feeds that block, when they're run through `OnThreads`.
+
+use desk::{quote, venue, SimulatedFeed};
+use nbbo::stet::{block_on, BoxError, Micros};
+use nbbo::*;
+use std::future::pending;
+use std::sync::{mpsc, Arc, RwLock};
+use std::thread;
+use std::time::{Duration, Instant};
+
+const MAX_AGE: Micros = Micros::from_secs(600);
+const SHORT: Micros = Micros::from_millis(500);
+const LONG: Micros = Micros::from_secs(60);
+
+/// A and C answer after 10 ms. B has the best bid, but blocks while the test holds `gate`.
+struct GatedFeed {
+    gate: Arc<RwLock<()>>,
+    answers: SimulatedFeed,
+}
+
+impl Feed for GatedFeed {
+    async fn latest(&self, venue: String, host: String, symbol: String) -> Result<FeedLatest, BoxError> {
+        match venue.as_str() {
+            "B" => drop(self.gate.read()),
+            "GARBLED" => panic!("can't parse the quote"),
+            _ => {}
+        }
+        self.answers.latest(venue, host, symbol).await
+    }
+}
+
+fn gated_feed(gate: &Arc<RwLock<()>>, max_threads_per_venue: usize) -> OnThreads<GatedFeed> {
+    let bidding = |price| quote((price, 1), (110, 1), Duration::ZERO);
+    let answers = SimulatedFeed::default()
+        .with_delayed("A", Duration::from_millis(10), bidding(100))
+        .with("B", bidding(105))
+        .with_delayed("C", Duration::from_millis(10), bidding(100));
+    OnThreads::new(GatedFeed { gate: gate.clone(), answers }, max_threads_per_venue)
+}
+
+fn view_of(names: &[&str], timeout: Micros, feed: &impl Feed) -> Nbbo {
+    let venues: Vec<_> = names.iter().map(|name| venue(name)).collect();
+    block_on(best_bid_offer("ACME", &venues, MAX_AGE, timeout, feed)).unwrap()
+}
+
+fn reasons(view: &Nbbo) -> Vec<(&str, Reason)> {
+    view.excluded.iter().map(|exclusion| (exclusion.venue.as_str(), exclusion.reason.clone())).collect()
+}
+
+#[test]
+fn a_feed_that_blocks_costs_only_its_venue_and_the_timeout_in_any_order() {
+    let gate = Arc::default();
+    let (feed, _closed) = (gated_feed(&gate, 3), gate.write().unwrap());
+    for order in [["B", "A", "C"], ["A", "B", "C"], ["A", "C", "B"]] {
+        let started = Instant::now();
+        let view = view_of(&order, SHORT, &feed);
+        assert!((0.45..5.0).contains(&started.elapsed().as_secs_f64()));
+        assert_eq!(reasons(&view), [("B", Reason::TimedOut)]);
+        assert_eq!(view.bid.unwrap().venues, ["A", "C"]);
+    }
+}
+
+#[test]
+fn a_venue_that_hangs_keeps_only_so_many_threads_and_counts_again_when_it_recovers() {
+    let gate = Arc::default();
+    let (feed, closed) = (gated_feed(&gate, 2), gate.write().unwrap());
+    let too_many = Reason::Unavailable("too many of its requests are still running".into());
+    for reason in [Reason::TimedOut, Reason::TimedOut, too_many] {
+        assert_eq!(reasons(&view_of(&["B", "A"], SHORT, &feed)), [("B", reason)]);
+    }
+
+    drop(closed);
+    let started = Instant::now();
+    while !view_of(&["B", "A"], LONG, &feed).excluded.is_empty() {
+        assert!(started.elapsed() < Duration::from_secs(30), "B's threads were never given back");
+    }
+}
+
+#[test]
+fn an_error_or_a_panic_on_a_thread_is_reported_without_waiting_for_the_timeout() {
+    let view = view_of(&["GARBLED", "A", "NYSE"], LONG, &gated_feed(&Arc::default(), 1));
+    let unavailable = |why: &str| Reason::Unavailable(why.into());
+    assert_eq!(
+        reasons(&view),
+        [("GARBLED", unavailable("its feed panicked")), ("NYSE", unavailable("unknown venue"))]
+    );
+    assert_eq!(view.bid.unwrap().venues, ["A"]);
+}
+
+#[test]
+fn a_request_that_times_out_is_dropped_on_its_thread() {
+    struct SilentFeed(mpsc::Sender<()>);
+    struct SendOnDrop<'a>(&'a mpsc::Sender<()>);
+    impl Drop for SendOnDrop<'_> {
+        fn drop(&mut self) {
+            _ = self.0.send(());
+        }
+    }
+    impl Feed for SilentFeed {
+        async fn latest(&self, _: String, _: String, _: String) -> Result<FeedLatest, BoxError> {
+            let _request = SendOnDrop(&self.0);
+            pending().await
+        }
+    }
+
+    let (sender, dropped) = mpsc::channel();
+    let feed = OnThreads::new(SilentFeed(sender), 1);
+    assert_eq!(reasons(&view_of(&["A"], SHORT, &feed)), [("A", Reason::TimedOut)]);
+    assert_eq!(dropped.recv_timeout(Duration::from_secs(30)), Ok(()));
+}
+
+#[test]
+fn one_thread_for_each_venue_is_enough_for_each_caller() {
+    let (feed, venues) = (gated_feed(&Arc::default(), 4), ["A", "B", "C"].map(venue));
+    thread::scope(|scope| {
+        for _ in 0..4 {
+            // The calls are made here and awaited there, so their futures have to be Send.
+            let calls = [(); 25].map(|_| best_bid_offer("ACME", &venues, MAX_AGE, LONG, &feed));
+            scope.spawn(move || {
+                for call in calls {
+                    let view = block_on(call).unwrap();
+                    assert_eq!(reasons(&view), []);
+                    assert_eq!((view.bid.unwrap().price, view.offer.unwrap().size), (105, 3));
+                }
+            });
+        }
+    });
+}
