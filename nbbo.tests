@@ -219,3 +219,52 @@ test "whatever goes wrong, each venue is either counted once or listed as left o
     expect view.market == if counted.is_empty() { :empty } else { :locked }
   })
 }
+
+// With a timeout of 450 ms and a limit of 1 s, these are often late, stale or right at the limit.
+type Tenths = Int where 0 <= it <= 11
+type Price = Int where 1 <= it <= 3
+data Sample { bid: Price, delay: Tenths, age: Tenths, is_down: Bool }
+
+test "a venue's fate depends only on its own feed and on how long the call waited" (
+  samples: List<Sample>,
+) {
+  sim.set_max_delay(0ms)
+  var names = List<Text>(), scripts = List<Script>(), waited = 0s
+  for index, sample in samples {
+    names.push("V{index}")
+    if sample.is_down { continue }
+    delay = sample.delay * 100ms
+    scripts.push(Script {
+      name: "V{index}",
+      bid: sample.bid,
+      offer: 9,
+      delay,
+      age: sample.age * 100ms,
+    })
+
+    waited = max(waited, min(delay, 450ms))
+  }
+
+  var excluded = List<Exclusion>(), counted = List<Text>(), best_bid: Int? = none
+  for index, sample in samples {
+    venue = names[index]
+    age = (sample.age - sample.delay) * 100ms + waited
+    if sample.is_down {
+      excluded.push(Exclusion { venue, reason: :unavailable("unknown venue") })
+    } else if sample.delay * 100ms > 450ms {
+      excluded.push(Exclusion { venue, reason: :timed_out })
+    } else if age > 1s {
+      excluded.push(Exclusion { venue, reason: :stale(age) })
+    } else {
+      counted.push(venue)
+      best_bid = max(best_bid else 0, sample.bid)
+    }
+  }
+
+  started = Clock.now()
+  view = with Feed = FakeFeed { scripts } { best_bid_offer("ACME", venues_named(names), 1s, 450ms) }
+  expect view.as_of == started + waited and Clock.now() == view.as_of
+  expect view.excluded == excluded
+  expect view.bid?.price == best_bid
+  expect (view.offer?.venues else []) == counted
+}
