@@ -31,7 +31,8 @@ pub data Quote {
 // below the huge numbers that some feeds send to mean "no price".
 export const max_price = 1_000_000_000_000
 
-// Fetches quotes. Calls for all the venues are under way at once, so none may block its thread.
+// Fetches quotes. Calls for all the venues are under way at once on one thread, so wrap a feed that
+// may block in the Rust crate's `OnThreads`.
 pub port Feed {
   // Returns the venue's latest quote for the symbol. If there's none to be had, return
   // `unavailable` and say why. The crate in rust/ does that for a feed's errors and panics.
