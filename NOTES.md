@@ -19,7 +19,7 @@
 - Ages are measured once, after the last feed has answered or timed out. The wait isn't cut short to save an aging quote, since that would time out a venue that answers in time.
 - A quote whose age is exactly the limit is fresh.
 - A venue may quote one side or neither. It isn't listed as left out for that.
-- A feed that returns an error is listed as unavailable, with the error's text. One that panics is listed as unavailable too.
+- A feed that returns an error is listed as unavailable, with the error's text. One that panics is listed as unavailable too, unless it had already timed out.
 - One bad side spoils the whole quote.
 - A venue whose own bid is at or above its own offer still counts, so the market shows as locked or crossed.
 - Venues are told apart by their exact names. Several may share a host.

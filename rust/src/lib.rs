@@ -8,9 +8,10 @@
 mod on_threads;
 
 use std::future::{poll_fn, Future};
+use std::mem;
 use std::panic::{catch_unwind, AssertUnwindSafe};
-use std::pin::pin;
-use std::task::Poll;
+use std::pin::Pin;
+use std::task::{Context, Poll};
 use stet_nbbo::stet::{BoxError, Error, Micros};
 
 pub use on_threads::OnThreads;
@@ -41,14 +42,33 @@ struct Contained<'a, F>(&'a F);
 impl<F: Feed> Feed for Contained<'_, F> {
     async fn latest(&self, venue: String, host: String, symbol: String) -> Result<FeedLatest, BoxError> {
         // The call is inside the block, since a feed can also panic before it returns its future.
-        let mut request = pin!(async {
+        let mut request = Request(Some(Box::pin(async {
             let answer = self.0.latest(venue, host, symbol).await;
             answer.unwrap_or_else(|error| FeedLatest::Unavailable(error.to_string()))
-        });
-        let answer = poll_fn(|context| {
-            catch_unwind(AssertUnwindSafe(|| request.as_mut().poll(context)))
-                .unwrap_or_else(|_| Poll::Ready(FeedLatest::Unavailable("its feed panicked".into())))
-        });
-        Ok(answer.await)
+        })));
+        Ok(poll_fn(|context| request.poll(context)).await)
     }
+}
+
+/// A feed's request, which never panics as it's polled or dropped. It's only empty during the drop.
+struct Request<F>(Option<Pin<Box<F>>>);
+
+impl<F: Future<Output = FeedLatest>> Request<F> {
+    fn poll(&mut self, context: &mut Context) -> Poll<FeedLatest> {
+        let request = self.0.as_mut().expect("it hasn't been dropped");
+        unless_it_panics(|| request.as_mut().poll(context))
+            .unwrap_or_else(|| Poll::Ready(FeedLatest::Unavailable("its feed panicked".into())))
+    }
+}
+
+impl<F> Drop for Request<F> {
+    fn drop(&mut self) {
+        unless_it_panics(|| drop(self.0.take()));
+    }
+}
+
+fn unless_it_panics<T>(code: impl FnOnce() -> T) -> Option<T> {
+    // What a panic carries is the feed's too, and dropping it may start another.
+    let discard = |payload| catch_unwind(AssertUnwindSafe(|| drop(payload))).map_err(mem::forget);
+    catch_unwind(AssertUnwindSafe(code)).map_err(discard).ok()
 }
