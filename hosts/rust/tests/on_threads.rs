@@ -126,3 +126,38 @@ fn one_thread_for_each_venue_is_enough_for_each_caller() {
         }
     });
 }
+
+/// Never answers for the symbol HALTED. For a symbol that's a number, it blocks for 20 ms and bids that.
+struct NumberFeed;
+
+impl Feed for NumberFeed {
+    async fn latest(&self, _: String, _: String, symbol: String) -> Result<FeedLatest, BoxError> {
+        if symbol == "HALTED" {
+            return pending().await;
+        }
+        thread::sleep(Duration::from_millis(20));
+        Ok(quote((symbol.parse()?, 1), (1_000, 1), Duration::ZERO))
+    }
+}
+
+#[test]
+fn a_venue_that_has_just_timed_out_counts_in_the_next_call() {
+    let (feed, venues) = (OnThreads::new(NumberFeed, 1), [venue("A")]);
+    for _ in 0..20 {
+        let silent = block_on(best_bid_offer("HALTED", &venues, MAX_AGE, Micros::from_millis(5), &feed));
+        let next = block_on(best_bid_offer("100", &venues, MAX_AGE, LONG, &feed));
+        assert_eq!(reasons(&silent.unwrap()), [("A", Reason::TimedOut)]);
+        assert_eq!(reasons(&next.unwrap()), []);
+    }
+}
+
+#[test]
+fn a_healthy_venue_counts_when_there_are_more_calls_than_threads() {
+    let (feed, venues) = (OnThreads::new(NumberFeed, 4), [venue("A")]);
+    thread::scope(|scope| {
+        for _ in 0..6 {
+            let call = best_bid_offer("100", &venues, MAX_AGE, LONG, &feed);
+            scope.spawn(move || assert_eq!(reasons(&block_on(call).unwrap()), []));
+        }
+    });
+}
