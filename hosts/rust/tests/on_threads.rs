@@ -3,8 +3,11 @@
 use desk::{quote, venue, SimulatedFeed};
 use nbbo::stet::{block_on, BoxError, Micros};
 use nbbo::*;
-use std::future::pending;
+use std::future::{pending, poll_fn, Future};
+use std::pin::pin;
+use std::sync::atomic::{AtomicUsize, Ordering::SeqCst};
 use std::sync::{mpsc, Arc, RwLock};
+use std::task::Poll;
 use std::thread;
 use std::time::{Duration, Instant};
 
@@ -160,4 +163,65 @@ fn a_healthy_venue_counts_when_there_are_more_calls_than_threads() {
             scope.spawn(move || assert_eq!(reasons(&block_on(call).unwrap()), []));
         }
     });
+}
+
+/// Answers as `NumberFeed` does, and records the most requests that have blocked at once for venue A.
+struct WatchedFeed {
+    running: AtomicUsize,
+    peak: Arc<AtomicUsize>,
+}
+
+impl Feed for WatchedFeed {
+    async fn latest(&self, venue: String, host: String, symbol: String) -> Result<FeedLatest, BoxError> {
+        let weight = usize::from(venue == "A" && symbol != "HALTED");
+        self.peak.fetch_max(self.running.fetch_add(weight, SeqCst) + weight, SeqCst);
+        let answer = NumberFeed.latest(venue, host, symbol).await;
+        self.running.fetch_sub(weight, SeqCst);
+        answer
+    }
+}
+
+/// What a caller does before the call that's checked.
+#[derive(Clone, Copy, Debug)]
+enum Earlier {
+    Nothing,
+    TimesOut(&'static str),
+    DropsCall(&'static str),
+}
+
+fn check_caller(earlier: Earlier, price: i64, feed: &impl Feed) {
+    let venues = ["A", "B"].map(venue);
+    match earlier {
+        Earlier::Nothing => {}
+        Earlier::TimesOut(symbol) => {
+            block_on(best_bid_offer(symbol, &venues, MAX_AGE, Micros::from_millis(5), feed)).unwrap();
+        }
+        Earlier::DropsCall(symbol) => {
+            let mut call = pin!(best_bid_offer(symbol, &venues, MAX_AGE, LONG, feed));
+            _ = block_on(poll_fn(|context| Poll::Ready(call.as_mut().poll(context))));
+        }
+    }
+    let view = block_on(best_bid_offer(&price.to_string(), &venues, MAX_AGE, LONG, feed)).unwrap();
+    assert_eq!(reasons(&view), [], "after {earlier:?}");
+    assert_eq!(view.bid, Some(Best { price, size: 2, venues: vec!["A".into(), "B".into()] }));
+}
+
+#[test]
+fn a_venue_that_can_answer_in_time_counts_whatever_other_calls_have_done() {
+    use Earlier::*;
+    for earlier in [Nothing, TimesOut("HALTED"), TimesOut("999"), DropsCall("HALTED"), DropsCall("999")] {
+        for limit in [1, 2, 4] {
+            for callers in [1, limit, limit + 1, 3 * limit] {
+                let peak = Arc::new(AtomicUsize::new(0));
+                let feed = &OnThreads::new(WatchedFeed { running: 0.into(), peak: peak.clone() }, limit);
+                thread::scope(|scope| {
+                    // Each caller asks for a different symbol, so it would notice another's answer.
+                    for price in 1..=callers as i64 {
+                        scope.spawn(move || check_caller(earlier, price, feed));
+                    }
+                });
+                assert!(peak.load(SeqCst) <= limit, "{callers} callers, after {earlier:?}");
+            }
+        }
+    }
 }
