@@ -25,4 +25,4 @@
 - Venues are told apart by their exact names. Several may share a host.
 - An empty list of venues gives an empty market, and isn't an error.
 - Every venue is asked, and its timeout runs from then. An answer that's only seen after that timeout counts as timed out, even if the thread was held up by another feed.
-- Under `OnThreads`, a venue that already has its limit of threads is listed as unavailable, without being asked.
+- Under `OnThreads`, requests that wait for a thread go oldest first, except that the newest goes next after a caller has given up. One that's still waiting at its timeout is listed as timed out, and is never made.

@@ -1,56 +1,119 @@
 //! Keeps a feed that blocks from holding up the call and the other venues.
 
 use crate::{Contained, Feed, FeedLatest};
-use std::collections::HashMap;
+use std::collections::{HashMap, VecDeque};
 use std::future::{poll_fn, Future};
+use std::io;
+use std::mem;
 use std::pin::pin;
 use std::sync::{Arc, Mutex};
 use std::task::{Context, Poll, Waker};
 use std::thread;
 use stet_nbbo::stet::{block_on, BoxError};
 
-/// Runs each request of a feed on a thread of its own, so that it may block.
+/// Runs a feed's requests on other threads, so that they may block.
 ///
 /// Those threads are outside your executor, so the feed can't rely on an async runtime's context.
 pub struct OnThreads<F> {
     feed: Arc<F>,
     max_threads_per_venue: usize,
-    /// Each thread holds a clone of its venue's `Arc`, whose count is therefore one more than theirs.
-    permits: Mutex<HashMap<String, Arc<()>>>,
+    lanes: Mutex<HashMap<String, Arc<Mutex<Lane>>>>,
+}
+
+/// One venue's threads, and the requests that are waiting for them. A thread only ends if there are none.
+#[derive(Default)]
+struct Lane {
+    threads: usize,
+    /// Oldest first.
+    waiting: VecDeque<Arc<Job>>,
+    /// Whether a caller has given up since a thread last took a job.
+    is_behind: bool,
+}
+
+struct Job {
+    host: String,
+    symbol: String,
+    answer: Slot<Result<FeedLatest, BoxError>>,
+    abandoned: Slot<()>,
 }
 
 impl<F> OnThreads<F> {
-    /// A blocked thread can't be stopped, so a venue that hangs would keep another on every call. A venue
-    /// that already has `max_threads_per_venue` is left out as unavailable instead. Allow at least one for
-    /// each call that you make at once, and keep the same `OnThreads` from call to call.
+    /// A blocked thread can't be stopped, so a venue that hangs would keep another on every call. Once a
+    /// venue has `max_threads_per_venue`, its requests wait for one, which counts toward their timeout. Allow
+    /// one for each call that you make at once, and keep the same `OnThreads` from call to call.
+    ///
+    /// # Panics
+    /// If `max_threads_per_venue` is 0, since no venue could ever be asked.
     pub fn new(feed: F, max_threads_per_venue: usize) -> Self {
-        Self { feed: Arc::new(feed), max_threads_per_venue, permits: Mutex::default() }
+        assert!(max_threads_per_venue > 0, "each venue needs at least one thread");
+        Self { feed: Arc::new(feed), max_threads_per_venue, lanes: Mutex::default() }
     }
+}
 
-    fn permit(&self, venue: &str) -> Option<Arc<()>> {
-        let mut permits = self.permits.lock().unwrap();
-        let permit = permits.entry(venue.into()).or_default();
-        (Arc::strong_count(permit) <= self.max_threads_per_venue).then(|| permit.clone())
+impl<F: Feed + Send + Sync + 'static> OnThreads<F> {
+    /// Queues a job, and starts a thread for it if its venue may have another.
+    fn submit(&self, venue: String, job: Arc<Job>) -> io::Result<Ticket> {
+        let lane = self.lanes.lock().unwrap().entry(venue.clone()).or_default().clone();
+        let mut locked = lane.lock().unwrap();
+        if locked.threads < self.max_threads_per_venue {
+            let (feed, lane) = (self.feed.clone(), lane.clone());
+            thread::Builder::new().spawn(move || serve(&*feed, &venue, &lane))?;
+            locked.threads += 1;
+        }
+        locked.waiting.push_back(job.clone());
+        Ok(Ticket { lane: lane.clone(), job, is_answered: false })
     }
 }
 
 impl<F: Feed + Send + Sync + 'static> Feed for OnThreads<F> {
     async fn latest(&self, venue: String, host: String, symbol: String) -> Result<FeedLatest, BoxError> {
-        let permit = self.permit(&venue).ok_or("too many of its requests are still running")?;
-        let (answer, abandoned) = (Arc::new(Slot::new()), FillOnDrop(Arc::new(Slot::new())));
-
-        let (feed, reply, stop) = (self.feed.clone(), answer.clone(), abandoned.0.clone());
-        thread::Builder::new().spawn(move || {
-            let outcome = run_until(&stop, Contained(&*feed).latest(venue, host, symbol));
-            // This comes first, so that the caller's next call finds the permit free.
-            drop(permit);
-            if let Some(outcome) = outcome {
-                reply.fill(outcome);
-            }
-        })?;
-
-        poll_fn(|context| answer.poll(context)).await
+        let job = Job { host, symbol, answer: Slot::new(), abandoned: Slot::new() };
+        let mut ticket = self.submit(venue, Arc::new(job))?;
+        let answer = poll_fn(|context| ticket.job.answer.poll(context)).await;
+        ticket.is_answered = true;
+        answer
     }
+}
+
+/// A caller's interest in a job. Dropping it before the answer withdraws the job.
+struct Ticket {
+    lane: Arc<Mutex<Lane>>,
+    job: Arc<Job>,
+    is_answered: bool,
+}
+
+impl Drop for Ticket {
+    fn drop(&mut self) {
+        if !self.is_answered {
+            let mut lane = self.lane.lock().unwrap();
+            lane.waiting.retain(|job| !Arc::ptr_eq(job, &self.job));
+            lane.is_behind = true;
+            self.job.abandoned.fill(());
+        }
+    }
+}
+
+/// Runs a venue's requests on this thread, until none is waiting.
+fn serve(feed: &impl Feed, venue: &str, lane: &Mutex<Lane>) {
+    let feed = Contained(feed);
+    while let Some(job) = next_job(lane) {
+        let request = feed.latest(venue.into(), job.host.clone(), job.symbol.clone());
+        if let Some(answer) = run_until(&job.abandoned, request) {
+            job.answer.fill(answer);
+        }
+    }
+}
+
+/// If there's no job, this stops counting the thread under the same lock, so that no job is left unserved.
+fn next_job(lane: &Mutex<Lane>) -> Option<Arc<Job>> {
+    let mut lane = lane.lock().unwrap();
+    // When a venue can't keep up, its oldest requests are about to time out. Taking only those would
+    // answer none in time.
+    let job = if mem::take(&mut lane.is_behind) { lane.waiting.pop_back() } else { lane.waiting.pop_front() };
+    if job.is_none() {
+        lane.threads -= 1;
+    }
+    job
 }
 
 /// Runs a request on this thread, and drops it if `stop` is filled while it's waiting.
@@ -81,13 +144,5 @@ impl<T> Slot<T> {
         let (value, waker) = &mut *self.0.lock().unwrap();
         *waker = Some(context.waker().clone());
         value.take().map_or(Poll::Pending, Poll::Ready)
-    }
-}
-
-struct FillOnDrop(Arc<Slot<()>>);
-
-impl Drop for FillOnDrop {
-    fn drop(&mut self) {
-        self.0.fill(());
     }
 }

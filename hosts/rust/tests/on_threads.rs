@@ -4,9 +4,9 @@ use desk::{quote, venue, SimulatedFeed};
 use nbbo::stet::{block_on, BoxError, Micros};
 use nbbo::*;
 use std::future::{pending, poll_fn, Future};
-use std::pin::pin;
+use std::pin::{pin, Pin};
 use std::sync::atomic::{AtomicUsize, Ordering::SeqCst};
-use std::sync::{mpsc, Arc, RwLock};
+use std::sync::{mpsc, Arc, Mutex, RwLock};
 use std::task::Poll;
 use std::thread;
 use std::time::{Duration, Instant};
@@ -15,16 +15,26 @@ const MAX_AGE: Micros = Micros::from_secs(600);
 const SHORT: Micros = Micros::from_millis(500);
 const LONG: Micros = Micros::from_secs(60);
 
-/// A and C answer after 10 ms. B has the best bid, but blocks while the test holds `gate`.
+#[derive(Default)]
+struct Gate {
+    lock: RwLock<()>,
+    /// The symbol of each request that has come to the gate, in order.
+    arrivals: Mutex<Vec<String>>,
+}
+
+/// A and C answer after 10 ms. B has the best bid, but blocks while the test holds the gate's lock.
 struct GatedFeed {
-    gate: Arc<RwLock<()>>,
+    gate: Arc<Gate>,
     answers: SimulatedFeed,
 }
 
 impl Feed for GatedFeed {
     async fn latest(&self, venue: String, host: String, symbol: String) -> Result<FeedLatest, BoxError> {
         match venue.as_str() {
-            "B" => drop(self.gate.read()),
+            "B" => {
+                self.gate.arrivals.lock().unwrap().push(symbol.clone());
+                drop(self.gate.lock.read());
+            }
             "GARBLED" => panic!("can't parse the quote"),
             _ => {}
         }
@@ -32,7 +42,7 @@ impl Feed for GatedFeed {
     }
 }
 
-fn gated_feed(gate: &Arc<RwLock<()>>, max_threads_per_venue: usize) -> OnThreads<GatedFeed> {
+fn gated_feed(gate: &Arc<Gate>, max_threads_per_venue: usize) -> OnThreads<GatedFeed> {
     let bidding = |price| quote((price, 1), (110, 1), Duration::ZERO);
     let answers = SimulatedFeed::default()
         .with_delayed("A", Duration::from_millis(10), bidding(100))
@@ -53,7 +63,7 @@ fn reasons(view: &Nbbo) -> Vec<(&str, Reason)> {
 #[test]
 fn a_feed_that_blocks_costs_only_its_venue_and_the_timeout_in_any_order() {
     let gate = Arc::default();
-    let (feed, _closed) = (gated_feed(&gate, 3), gate.write().unwrap());
+    let (feed, _closed) = (gated_feed(&gate, 3), gate.lock.write().unwrap());
     for order in [["B", "A", "C"], ["A", "B", "C"], ["A", "C", "B"]] {
         let started = Instant::now();
         let view = view_of(&order, SHORT, &feed);
@@ -66,17 +76,54 @@ fn a_feed_that_blocks_costs_only_its_venue_and_the_timeout_in_any_order() {
 #[test]
 fn a_venue_that_hangs_keeps_only_so_many_threads_and_counts_again_when_it_recovers() {
     let gate = Arc::default();
-    let (feed, closed) = (gated_feed(&gate, 2), gate.write().unwrap());
-    let too_many = Reason::Unavailable("too many of its requests are still running".into());
-    for reason in [Reason::TimedOut, Reason::TimedOut, too_many] {
-        assert_eq!(reasons(&view_of(&["B", "A"], SHORT, &feed)), [("B", reason)]);
+    let (feed, closed) = (gated_feed(&gate, 2), gate.lock.write().unwrap());
+    for _ in 0..3 {
+        assert_eq!(reasons(&view_of(&["B", "A"], SHORT, &feed)), [("B", Reason::TimedOut)]);
     }
+    assert_eq!(gate.arrivals.lock().unwrap().len(), 2);
 
+    // The third request timed out as it waited for a thread, so it's never made.
     drop(closed);
-    let started = Instant::now();
-    while !view_of(&["B", "A"], LONG, &feed).excluded.is_empty() {
-        assert!(started.elapsed() < Duration::from_secs(30), "B's threads were never given back");
+    assert_eq!(reasons(&view_of(&["B", "A"], LONG, &feed)), []);
+    assert_eq!(gate.arrivals.lock().unwrap().len(), 3);
+}
+
+/// Starts a call, and leaves it waiting.
+fn start<T>(call: impl Future<Output = T>) -> Pin<Box<impl Future<Output = T>>> {
+    let mut call = Box::pin(call);
+    assert!(block_on(poll_fn(|context| Poll::Ready(call.as_mut().poll(context)))).is_pending());
+    call
+}
+
+#[test]
+fn waiting_requests_take_turns_but_the_newest_goes_first_after_a_caller_gives_up() {
+    for (gives_up, order) in [(false, ["1", "2", "3", "4"]), (true, ["1", "4", "2", "3"])] {
+        let (gate, venues) = (Arc::default(), [venue("B")]);
+        let (feed, closed) = (gated_feed(&gate, 1), gate.lock.write().unwrap());
+        let ask = |symbol| start(best_bid_offer(symbol, &venues, MAX_AGE, LONG, &feed));
+
+        let (first, started) = (ask("1"), Instant::now());
+        while gate.arrivals.lock().unwrap().is_empty() {
+            assert!(started.elapsed() < Duration::from_secs(30), "B was never asked");
+            thread::yield_now();
+        }
+        let calls = [first, ask("2"), ask("3"), ask("4")];
+        if gives_up {
+            drop(ask("5"));
+        }
+
+        drop(closed);
+        for call in calls {
+            assert_eq!(reasons(&block_on(call).unwrap()), []);
+        }
+        assert_eq!(*gate.arrivals.lock().unwrap(), order);
     }
+}
+
+#[test]
+#[should_panic(expected = "at least one thread")]
+fn a_limit_of_no_threads_is_refused() {
+    gated_feed(&Arc::default(), 0);
 }
 
 #[test]

@@ -176,7 +176,7 @@ fn a_panic_at_any_point_costs_only_its_venue() {
 
 #[test]
 fn a_panic_at_any_point_on_a_thread_costs_only_its_venue() {
-    let check = |point| check_that_only_bad_is_lost(point, &OnThreads::new(PanicsAt(point), 2));
+    let check = |point| check_that_only_bad_is_lost(point, &OnThreads::new(PanicsAt(point), 1));
     assert_eq!(points_that_fail(check), []);
 }
 
