@@ -1,7 +1,7 @@
 //! Calls the built library as a risk tool would. These use the real clock, so the margins are wide.
 
 use desk::{quote, venue, SimulatedFeed};
-use nbbo::stet::{block_on, BoxError, Error, Micros};
+use nbbo::stet::{block_on, BoxError, Error, ErrorKind, Micros};
 use nbbo::*;
 use std::future::{pending, poll_fn, Future};
 use std::pin::pin;
@@ -287,4 +287,24 @@ fn ten_thousand_venues_with_the_largest_quotes_add_up() {
     let view = view_of(&feed);
     assert_eq!((view.market, view.excluded), (Market::Locked, vec![]));
     assert_eq!(view.bid.unwrap().size, 10_000 * i128::from(i64::MAX));
+}
+
+#[test]
+fn ten_thousand_venues_can_wait_at_once() {
+    let (feed, venues) = (SilentFeed::default(), numbered_venues(10_000));
+    let view = block_on(best_bid_offer("ACME", &venues, MAX_AGE, Micros::from_secs(1), &feed)).unwrap();
+    assert_eq!((feed.started.load(SeqCst), feed.dropped.load(SeqCst)), (10_000, 10_000));
+    assert_eq!(view.excluded.len(), 10_000);
+    assert!(view.excluded.iter().all(|exclusion| exclusion.reason == Reason::TimedOut));
+}
+
+#[test]
+fn a_limit_beyond_the_longest_duration_is_rejected() {
+    let feed = SimulatedFeed::default().with("IEX", quote((100, 1), (110, 2), HOUR));
+    let ask = |max_age| block_on(best_bid_offer("ACME", feed.venues(), max_age, TIMEOUT, &feed));
+    assert_eq!(ask(Micros(1 << 60)).unwrap().bid, best(100, 1, &["IEX"]));
+    for max_age in [Micros((1 << 60) + 1), Duration::MAX.into()] {
+        let Err(Error::Call(error)) = ask(max_age) else { panic!("{max_age:?} wasn't rejected") };
+        assert_eq!(error.kind, ErrorKind::InvalidArgument);
+    }
 }
