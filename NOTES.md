@@ -2,9 +2,14 @@
 
 ## Open questions
 - **How long is "in time"?** SPEC.md gives no figure, so the caller passes a timeout. It has to be shorter than the staleness limit, or waiting for one silent venue would make every other venue's quote stale.
-- **What about a quote that's dated in the future?** Clocks differ, so it counts if it's ahead by no more than the staleness limit. Beyond that its venue is left out, since a frozen feed with a fast clock would otherwise look fresh.
+- **What about a quote that's dated in the future?** Clocks differ, so it counts if it's ahead by no more than the staleness limit. Beyond that its venue is left out, but only until our clock catches up. So with a 1 s limit, a venue that's 0.95 s fast can set the price with a quote that's really 1.9 s old, and a frozen quote that's dated further ahead counts for 2 s when its time comes. A smaller allowance would narrow that, but lose venues whose clocks drift.
 - **What's a sane price?** From 1 to 10^12 ticks. That refuses zero, negative prices, and the huge numbers that some feeds send to mean "no price".
-- **Should every request run on a thread of its own?** Nothing can interrupt a feed that blocks the caller's thread, so rule 6 only holds in full for such a feed if it's wrapped in `OnThreads`. That isn't the default, since it costs a thread for each request, and an async client that needs its runtime's context wouldn't work there.
+- **Should every request run on a thread of its own?** Nothing can interrupt a feed that blocks the caller's thread, so rule 6 only holds in full for such a feed if it's wrapped in `OnThreads`. That isn't the default, since it costs a thread for each request, and an async client that needs its runtime's context wouldn't work there. Unwrapped, one feed that blocks past the timeout can get every venue listed as timed out, even one that had just answered. And 16 venues that each block for 200 ms take 3.2 s, which makes six of them stale under a 2 s limit.
+- **Should the wait end early to save an aging quote?** It doesn't, so with a 1 s limit and a 250 ms timeout, a quote that's 800 ms old is lost whenever another venue is silent. Ending early would time out a venue that answers in time.
+- **Should a timeout be refused if it rounds up to the staleness limit?** It's compared before rounding, so a 100 us timeout with a 900 us limit is accepted, and then one silent venue makes every other stale. Refusing would rule out any limit of 1 ms or less, even for feeds that answer at once.
+- **Does a price or size of 0 mean that a side is empty?** It's taken as nonsense, so the quote's good side is lost too. A feed has to send no side in its place.
+- **Is a venue that crosses itself sending nonsense?** It counts, so one such venue sets both best prices and marks the market crossed. Leaving it out would hide a cross that a venue really shows.
+- **Will you have more than about 30,000 requests waiting at once?** Past that, calls end with an error (README.md, Limits). Queueing them would avoid it, but they'd take longer than the timeout.
 
 ## Rules that must always hold
 1. A quote that's older than my limit never sets a price, adds to a size or puts its venue at the best price.
@@ -16,7 +21,7 @@
 
 ## Other rules
 - A timeout is rounded up to a whole millisecond.
-- Ages are measured once, after the last feed has answered or timed out. The wait isn't cut short to save an aging quote, since that would time out a venue that answers in time.
+- Ages are measured once, after the last feed has answered or timed out.
 - A quote whose age is exactly the limit is fresh.
 - A venue may quote one side or neither. It isn't listed as left out for that.
 - A feed that returns an error is listed as unavailable, with the error's text. One that panics is listed as unavailable too, unless it had already timed out.
