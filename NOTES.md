@@ -9,7 +9,10 @@ None.
 3. The size at a best price is the sum of the fresh sizes at that price, with no venue counted twice, and the venues named are the ones that quote it.
 4. The market is marked locked exactly when the best bid equals the best offer, and crossed exactly when the bid is higher.
 5. Every venue that's left out is listed with the reason, and no other venue is.
-6. A venue that's silent, down or sending nonsense costs me only that venue, and no more time than my timeout. But rule 1 comes first, so a quote that passes my limit while such a venue is awaited is left out too. That only happens to a quote that had less time to spare than the wait took. A feed that may block its thread needs `OnThreads` for this rule to hold, with a thread for each request that a venue has under way at once.
+6. A venue that's silent, down or sending nonsense costs me only that venue, and no more time than my timeout. But rule 1 comes first, so a quote that passes my limit while such a venue is awaited is left out too. That only happens to a quote that had less time to spare than the wait took. A feed that may block its thread needs `OnThreads` for this rule to hold, with a thread for each request that a venue has under way at once. For a portfolio, that's one for each holding. There a venue that fails for one symbol is left out of that symbol alone, though waiting for it ages every quote.
+7. An exit uses no quoted share twice, passes over no better fresh price, and leaves shares uncovered only when that side's fresh quotes are used up. Filled plus uncovered is exactly my holding's size.
+8. Rules 1 to 6 hold for every symbol of a portfolio, at the result's one time. No mark or fill comes from a quote that's stale then, or from another symbol's.
+9. Every figure in a valuation is exact, and a holding that's missing from the sum of marks is always listed.
 
 ## Other rules
 - A timeout is rounded up to a whole millisecond.
@@ -22,6 +25,11 @@ None.
 - An empty list of venues gives an empty market, and isn't an error.
 - Every venue is asked, and its timeout runs from then. An answer that's only seen after that timeout counts as timed out, even if the thread was held up by another feed.
 - Under `OnThreads`, requests that wait for a thread go oldest first, except that the newest goes next after a caller has given up. One that's still waiting at its timeout is listed as timed out, and is never made.
+- Symbols are told apart by their exact text, so "ACME" and "acme" are two holdings. A position of 0 shares makes a holding like any other.
+- A portfolio with several faults is refused for the first of these: what `best_bid_offer` refuses, the first position that's too large, and too many requests. A position that's too large is refused even if another cancels it.
+- A portfolio with no venues makes no requests, so it may have any number of holdings. Each has an empty market.
+- A locked market isn't listed as crossed.
+- An empty portfolio's result has a time too, which is when it was valued.
 
 The owner has decided these, which were open questions:
 - The caller passes the timeout. It has to be shorter than the staleness limit, or waiting for one silent venue would make every other venue's quote stale.
