@@ -144,3 +144,12 @@ pub fn consolidate(replies: [Reply], now: Moment, max_age: Duration) -> Nbbo {
   offer = book.find_best(:offer, offers)
   Nbbo { bid, offer, market: book.classify(bid, offer), excluded, as_of: now }
 }
+
+// Every fresh quote on one side, and not just the best, in the venues' order.
+pub fn depth(replies: [Reply], side: Side, now: Moment, max_age: Duration) -> List<Entry> {
+  replies.filter_map(reply => {
+    :fresh(quote) = screening.screen(reply.answer, now, max_age) else return none
+    level = try if side is :bid { quote.bid } else { quote.offer }
+    Entry { venue: reply.venue, price: level.price, size: level.size }
+  })
+}
