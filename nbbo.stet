@@ -1,12 +1,14 @@
-// Builds the best bid and offer for an instrument from the quotes of several venues.
+// Builds the best bid and offer from the quotes of several venues, and values portfolios by them.
 
 must only panic explicitly
 
 import tasks
 import ./src/consolidation { Nbbo, Reply, consolidate }
 import ./src/feed { Feed, Venue }
+import ./src/netting { Position }
+import ./src/valuation { Valuation }
 
-claim never uses Feed except [best_bid_offer]
+claim never uses Feed except [best_bid_offer, value_portfolio]
 
 // Nothing but `ask` sets a deadline, and nothing sleeps or cancels a request.
 claim never uses tasks except [tasks.map, ask]
@@ -27,6 +29,32 @@ BadRequest is Shown {
       :duplicate_venue(name) => "the venue {name} is listed more than once"
       :timeout_not_positive => "the timeout has to be more than zero"
       :timeout_not_below_max_age => "the timeout has to be shorter than the staleness limit"
+    }
+  }
+}
+
+// The most requests that a portfolio may need, counted as holdings times venues.
+export const max_requests = 20_000
+
+// Why a portfolio was refused. No feed has been asked.
+//
+// These aren't cases of BadRequest, since that would break a caller's `match` on it.
+pub type BadPortfolio =
+  // `best_bid_offer` would refuse these venues or this timeout.
+  | bad_request(BadRequest)
+  // A position in this symbol has more than `max_position` shares, long or short.
+  | position_too_large(Text)
+  // These multiply to more than `max_requests`.
+  | too_many_requests(holdings: Int, venues: Int)
+
+BadPortfolio is Shown {
+  fn text(self) -> Text {
+    match self {
+      :bad_request(reason) => reason.text()
+      :position_too_large(symbol) =>
+        "a position in {symbol} has more than {netting.max_position} shares"
+      :too_many_requests(holdings, venues) =>
+        "{holdings} holdings times {venues} venues is more than {max_requests} requests"
     }
   }
 }
@@ -70,12 +98,51 @@ export fn best_bid_offer(
   // The clock is read last, so time that's spent waiting counts toward every quote's age.
   claim before Feed.latest(_, _, _) { Clock.now never called }
 
-  if timeout <= 0s { fail :timeout_not_positive }
-  if timeout >= max_age { fail :timeout_not_below_max_age }
-  if find_duplicate(venues) is some(name) { fail :duplicate_venue(name) }
+  if find_fault(venues, max_age, timeout) is some(reason) { fail reason }
 
   replies = tasks.map(venues, venue => ask(venue, symbol, timeout))
   consolidate(replies, Clock.now(), max_age)
+}
+
+// Nets the positions, asks every venue about every holding at once, and returns each holding's
+// view, mark and exit, with the portfolio's sums.
+//
+// `max_age` and `timeout` are as for `best_bid_offer`. Every age is measured at one time, when all
+// the waiting is over.
+export fn value_portfolio(
+  positions: [Position],
+  venues: [Venue],
+  max_age: Duration,
+  timeout: Duration,
+) waits -> Valuation fails BadPortfolio {
+  if find_fault(venues, max_age, timeout) is some(reason) { fail :bad_request(reason) }
+  if positions.first_where(position => position.is_too_large()) is some(position) {
+    fail :position_too_large(position.symbol)
+  }
+
+  holdings = netting.net(positions)
+  if i128(holdings.size) * venues.size > max_requests {
+    fail :too_many_requests(holdings.size, venues.size)
+  }
+
+  // Only the requests get tasks. With one for each holding too, 20,000 holdings at one venue would
+  // need more stacks than a process can have.
+  width = venues.size
+  requests = List.filled_by(holdings.size * width, at => at)
+  replies = tasks.map(requests, at => ask(venues[at % width], holdings[at / width].symbol, timeout))
+
+  now = Clock.now()
+  valued = List.filled_by(holdings.size, at => {
+    valuation.value_holding(holdings[at], replies[at * width..(at + 1) * width], now, max_age)
+  })
+
+  valuation.add_up(valued, now)
+}
+
+fn find_fault(venues: [Venue], max_age: Duration, timeout: Duration) -> BadRequest? {
+  if timeout <= 0s { return :timeout_not_positive }
+  if timeout >= max_age { return :timeout_not_below_max_age }
+  :duplicate_venue(try find_duplicate(venues))
 }
 
 // Each venue has a deadline of its own. Under a shared one, a feed that blocked its thread would

@@ -1,0 +1,216 @@
+// Tests `value_portfolio`, starting with the cases in its ticket.
+
+import sim
+import tasks
+import ../nbbo { BadPortfolio, value_portfolio }
+import ../src/consolidation { Exclusion }
+import ../src/exits { Exit, Fill }
+import ../src/feed { Feed, Level, Quote, Venue }
+import ../src/netting { Position }
+import ../src/valuation { Valuation }
+
+// How a fake venue answers for one symbol. It makes its quote `age` before it answers.
+data Script { bid: Level? = none, offer: Level? = none, delay: Duration = 0s, age: Duration = 0s }
+
+// Its scripts are by venue and symbol. Anything else is unavailable.
+type FakeFeed { scripts: Map<(Text, Text), Script> }
+
+FakeFeed is Feed {
+  fn latest(self, venue: Str, _host: Str, symbol: Str) -> Feed.latest {
+    script = @scripts.get((venue, symbol)) else return :unavailable("not listed")
+    if script.delay > 0s and tasks.sleep(script.delay) is not :woke { return :canceled }
+    unix_micros = (Clock.now() - script.age).micros()
+    :quote(Quote { bid: script.bid, offer: script.offer, unix_micros })
+  }
+}
+
+fn level(price: Int, size: Int) -> Level { Level { price, size } }
+fn fill(venue: Str, shares: Int, price: Int) -> Fill { Fill { venue, price, shares } }
+
+// The ticket's quotes, after some changes.
+fn usual_feed(changes: [(Text, Text, Script)] = []) -> FakeFeed {
+  var scripts = Map<(Text, Text), Script>()
+  scripts[("A", "ACME")] = Script { bid: level(100, 300), offer: level(103, 200) }
+  scripts[("B", "ACME")] = Script { bid: level(101, 100), offer: level(104, 500) }
+  scripts[("C", "ACME")] = Script { bid: level(100, 400), offer: level(103, 100) }
+  scripts[("A", "BOLT")] = Script { bid: level(20, 10) }
+  for (venue, symbol, script) in changes { scripts[(venue, symbol)] = script }
+  FakeFeed { scripts }
+}
+
+fn venues_named(names: [Text]) -> List<Venue> {
+  names.map(name => Venue { name, host: "{name}.example" })
+}
+
+fn value(
+  positions: [(Text, Int)],
+  venues: [Text] = ["A", "B", "C"],
+  max_age: Duration = 2s,
+  timeout: Duration = 250ms,
+) -> Valuation {
+  sim.set_max_delay(0ms)
+  listed = positions.map(((symbol, shares)) => Position { symbol, shares })
+  value_portfolio(listed, venues_named(venues), max_age, timeout)
+}
+
+fn lists(valuation: Valuation) -> (List<Text>, List<Text>, List<Text>) {
+  (valuation.unmarked, valuation.uncovered, valuation.crossed)
+}
+
+with Feed = usual_feed()
+
+test "a long is marked at the best bid, and sells into the bids" {
+  valuation = value([("ACME", 500)])
+  acme = valuation.holdings[0]
+  expect acme.symbol == "ACME" and acme.shares == 500 and acme.mark == 50_500
+  expect acme.exit == Exit {
+    fills: [fill("B", 100, 101), fill("A", 300, 100), fill("C", 100, 100)],
+    cash: 50_100,
+    uncovered: 0,
+  }
+
+  expect lists(valuation) == ([], [], [])
+}
+
+test "a short is marked at the best offer, and buys from the offers until they run out" {
+  valuation = value([("ACME", -1_000)])
+  expect valuation.holdings[0].mark == -103_000
+  expect valuation.holdings[0].exit == Exit {
+    fills: [fill("A", 200, 103), fill("C", 100, 103), fill("B", 500, 104)],
+    cash: -82_900,
+    uncovered: 200,
+  }
+
+  expect lists(valuation) == ([], ["ACME"], [])
+}
+
+test "positions are netted, and a holding with no mark is listed" {
+  valuation = value([("ACME", 700), ("BOLT", -50), ("ACME", -200)])
+  expect Feed.latest.calls.size == 6
+  expect valuation.holdings.size == 2
+  expect valuation.holdings[0] == value([("ACME", 500)]).holdings[0]
+
+  bolt = valuation.holdings[1]
+  expect bolt.symbol == "BOLT" and bolt.shares == -50 and bolt.view.market == :one_sided
+  expect bolt.view.excluded.map(exclusion => exclusion.venue) == ["B", "C"]
+  expect bolt.mark is none and bolt.exit == Exit { fills: [], cash: 0, uncovered: 50 }
+  expect valuation.total_mark == 50_500 and valuation.total_cash == 50_100
+  expect lists(valuation) == (["BOLT"], ["BOLT"], [])
+}
+
+test "waiting for one symbol ages every quote, but costs no other symbol its venue"
+    with Feed = usual_feed([
+      ("B", "ACME", Script { bid: level(101, 100), offer: level(104, 500), age: 1.9s }),
+      ("C", "BOLT", Script { delay: 1h }),
+    ]) {
+  started = Clock.now()
+  valuation = value([("ACME", 500), ("BOLT", 10)])
+  expect Clock.now() - started == 250ms and valuation.as_of == Clock.now()
+  expect valuation.holdings.all(holding => holding.view.as_of == valuation.as_of)
+
+  acme = valuation.holdings[0]
+  expect acme.view.excluded == [Exclusion { venue: "B", reason: :stale(2.15s) }]
+  expect acme.mark == 50_000 and acme.exit.cash == 50_000
+  expect acme.exit.fills == [fill("A", 300, 100), fill("C", 200, 100)]
+
+  bolt = valuation.holdings[1]
+  expect bolt.view.excluded == [
+    Exclusion { venue: "B", reason: :unavailable("not listed") },
+    Exclusion { venue: "C", reason: :timed_out },
+  ]
+
+  expect bolt.mark == 200 and bolt.exit.cash == 200
+  expect valuation.total_mark == 50_200 and valuation.total_cash == 50_200
+}
+
+fn crossed_feed() -> FakeFeed {
+  usual_feed([("B", "ACME", Script { bid: level(105, 100), offer: level(106, 500) })])
+}
+
+test "a crossed symbol is valued as usual, and listed" with Feed = crossed_feed() {
+  valuation = value([("ACME", 500)])
+  expect valuation.holdings[0].mark == 52_500
+  expect valuation.holdings[0].exit.fills
+    == [fill("B", 100, 105), fill("A", 300, 100), fill("C", 100, 100)]
+  expect valuation.total_mark == 52_500 and valuation.total_cash == 50_500
+  expect lists(valuation) == ([], [], ["ACME"])
+}
+
+test "a holding that nets to zero is asked for, but is on no list" with Feed = crossed_feed() {
+  valuation = value([("ACME", 500), ("ACME", -500)])
+  acme = valuation.holdings[0]
+  expect Feed.latest.calls.size == 3 and acme.view.market == :crossed
+  expect acme.mark == 0 and acme.exit == Exit { fills: [], cash: 0, uncovered: 0 }
+  expect lists(valuation) == ([], [], [])
+}
+
+const trillion = 1_000_000_000_000
+
+test "a net may be larger than any position, and its figures are exact"
+    with Feed = usual_feed([("A", "ACME", Script { bid: level(trillion, trillion) })]) {
+  acme = value([("ACME", trillion), ("ACME", trillion)], ["A"]).holdings[0]
+  expect acme.shares == 2 * trillion and acme.mark == 2_000_000_000_000_000_000_000_000
+  expect acme.exit.cash == 1_000_000_000_000_000_000_000_000 and acme.exit.uncovered == trillion
+}
+
+test "a position that's too large is refused by name, even if another cancels it" {
+  shares = each(trillion + 1, -(trillion + 1))
+  expect value([("ACME", shares)], ["A"]) fails :position_too_large("ACME")
+  expect value([
+    ("BOLT", 1),
+    ("ACME", shares),
+    ("ACME", -shares),
+    ("BOLT", shares),
+  ]) fails :position_too_large("ACME")
+  expect Feed.latest never called
+}
+
+test "an empty portfolio is worth nothing, and asks nothing" {
+  expect value([]) == Valuation {
+    holdings: [],
+    total_mark: 0,
+    total_cash: 0,
+    unmarked: [],
+    uncovered: [],
+    crossed: [],
+    as_of: Clock.now(),
+  }
+
+  expect Feed.latest never called
+}
+
+test "what best_bid_offer refuses is refused first, even for an empty portfolio" {
+  positions: List<(Text, Int)> = each([], [("ACME", 1)], [("ACME", trillion + 1)])
+  expect value(positions, ["A", "B", "A"]) fails :bad_request(:duplicate_venue("A"))
+  expect value(positions, timeout: 2s) fails :bad_request(:timeout_not_below_max_age)
+  expect value(positions, timeout: 0s) fails :bad_request(:timeout_not_positive)
+  expect Feed.latest never called
+}
+
+fn long_one_of_each(count: Size) -> List<(Text, Int)> { List.filled_by(count, i => ("S{i}", 1)) }
+fn numbered_venues(count: Size) -> List<Text> { List.filled_by(count, i => "V{i}") }
+
+test "more than 20,000 requests are refused, after any position that's too large" {
+  expect value(long_one_of_each(1_251), numbered_venues(16)) fails :too_many_requests(1_251, 16)
+  expect value(long_one_of_each(20_001), ["A"]) fails :too_many_requests(20_001, 1)
+  expect value(
+    long_one_of_each(1_251) + [("ACME", trillion + 1)],
+    numbered_venues(16),
+  ) fails :position_too_large("ACME")
+  expect Feed.latest never called
+}
+
+test "with no venues, any number of holdings is accepted, and none has a mark" {
+  valuation = value(long_one_of_each(20_001), [])
+  expect valuation.unmarked.size == 20_001 and valuation.uncovered == valuation.unmarked
+  expect valuation.holdings.all(holding => holding.view.market == :empty)
+}
+
+test "each refusal says what's wrong" {
+  expect "{BadPortfolio.bad_request(:duplicate_venue("A"))}"
+    == "the venue A is listed more than once"
+  expect "{BadPortfolio.position_too_large("ACME")}"
+    == "a position in ACME has more than 1000000000000 shares"
+  expect "{BadPortfolio.too_many_requests(1_251, 16)}"
+    == "1251 holdings times 16 venues is more than 20000 requests"
+}
