@@ -3,14 +3,18 @@
 import sim
 import tasks
 import ../nbbo { BadPortfolio, value_portfolio }
-import ../src/consolidation { Exclusion }
+import ../src/consolidation { Exclusion, Nbbo, Reply }
 import ../src/exits { Exit, Fill }
 import ../src/feed { Feed, Level, Quote, Venue }
 import ../src/netting { Position }
-import ../src/valuation { Valuation }
+import ../src/valuation { Valuation, ValuedHolding }
 
 // How a fake venue answers for one symbol. It makes its quote `age` before it answers.
 data Script { bid: Level? = none, offer: Level? = none, delay: Duration = 0s, age: Duration = 0s }
+
+fn Script.quote(self) -> Quote {
+  Quote { bid: @bid, offer: @offer, unix_micros: (Clock.now() - @age).micros() }
+}
 
 // Its scripts are by venue and symbol. Anything else is unavailable.
 type FakeFeed { scripts: Map<(Text, Text), Script> }
@@ -19,8 +23,7 @@ FakeFeed is Feed {
   fn latest(self, venue: Str, _host: Str, symbol: Str) -> Feed.latest {
     script = @scripts.get((venue, symbol)) else return :unavailable("not listed")
     if script.delay > 0s and tasks.sleep(script.delay) is not :woke { return :canceled }
-    unix_micros = (Clock.now() - script.age).micros()
-    :quote(Quote { bid: script.bid, offer: script.offer, unix_micros })
+    :quote(script.quote())
   }
 }
 
@@ -213,4 +216,162 @@ test "each refusal says what's wrong" {
     == "a position in ACME has more than 1000000000000 shares"
   expect "{BadPortfolio.too_many_requests(1_251, 16)}"
     == "1251 holdings times 16 venues is more than 20000 requests"
+}
+
+test "any number of silent requests cost one timeout between them" {
+  var scripts = Map<(Text, Text), Script>()
+  for (symbol, _) in long_one_of_each(100) {
+    scripts[("V0", symbol)] = Script { bid: level(100, 10) }
+    scripts[("V1", symbol)] = Script { delay: 1h }
+  }
+
+  started = Clock.now()
+  valuation = with Feed = FakeFeed { scripts } { value(long_one_of_each(100), numbered_venues(2)) }
+  expect Clock.now() - started == 250ms and valuation.total_cash == 10_000
+  silent: List<Exclusion> = [Exclusion { venue: "V1", reason: :timed_out }]
+  expect valuation.holdings.all(holding => holding.view.excluded == silent)
+}
+
+test "whatever goes wrong, each venue either fills from its own quote or is listed as left out" {
+  var scripts = Map<(Text, Text), Script>()
+  for venue in ["A", "B"] {
+    scripts[(venue, "ACME")] = Script { bid: level(100, 1), delay: 10ms }
+    scripts[(venue, "BOLT")] = Script { bid: level(20, 1), delay: 10ms }
+  }
+
+  positions = ["ACME", "BOLT"].map(symbol => Position { symbol, shares: 2 })
+  simulate(() => {
+    valuation = with Feed = FakeFeed { scripts } {
+      value_portfolio(positions, venues_named(["A", "B"]), 2s, 250ms)
+    }
+
+    for at, holding in valuation.holdings {
+      filled = holding.exit.fills.map(each => each.venue)
+      left_out = holding.view.excluded.map(exclusion => exclusion.venue)
+      expect (filled + left_out).sorted() == ["A", "B"]
+      expect holding.exit.cash == filled.size * [100, 20][at]
+      expect valuation.unmarked.has(holding.symbol) == filled.is_empty()
+    }
+  })
+}
+
+// With so few values, generated portfolios often net to zero, tie, cross and run out of quotes.
+// With a timeout of 450 ms and a limit of 1 s, their quotes are often late, stale or right at the
+// limit.
+type Symbol = acme | bolt | cork
+type Price = Int where 1 <= it <= 3
+type Quoted = Int where 1 <= it <= 3
+type Held = Int where -6 <= it <= 6
+type Delay = Int where 0 <= it <= 5
+type Age = Int where 0 <= it <= 11
+data Sample { bid: (Price, Quoted)?, offer: (Price, Quoted)?, delay: Delay, age: Age }
+
+// What one venue says about each symbol.
+type Samples = [Sample; 3]
+
+fn Sample.script(self) -> Script {
+  Script {
+    bid: @bid.map(((price, size)) => level(price, size)),
+    offer: @offer.map(((price, size)) => level(price, size)),
+    delay: @delay * 100ms,
+    age: @age * 100ms,
+  }
+}
+
+// The same script, with the age that its quote has once the call has waited this long.
+fn Script.after(self, waited: Duration) -> Script { Script { ..self, age: @age - @delay + waited } }
+
+// Trades one share at a time, each at the first venue with the best price that has any left.
+fn model_exit(shares: Int, scripts: [Script]) -> Exit {
+  var left = scripts.map(script => {
+    if script.delay > 450ms or script.age > 1s { return none }
+    if shares > 0 { script.bid } else { script.offer }
+  })
+
+  var exit = Exit { fills: [], cash: 0, uncovered: 0 }
+  for _ in 0..shares.abs() {
+    var best: (Int, Level)? = none
+    for at, quoted in left {
+      offered = quoted else continue
+      is_better = if best is some((_, known)) {
+        (offered.price - known.price) * shares > 0
+      } else {
+        true
+      }
+
+      if offered.size > 0 and is_better { best = (at, offered) }
+    }
+
+    (at, taken) = best else {
+      exit.uncovered += 1
+      continue
+    }
+
+    left[at] = level(taken.price, taken.size - 1)
+    exit.cash += taken.price * shares.sign()
+    if exit.fills.last()?.venue != "V{at}" { exit.fills.push(fill("V{at}", 0, taken.price)) }
+    exit.fills[exit.fills.size - 1].shares += 1
+  }
+
+  exit
+}
+
+// The view that best_bid_offer makes of these answers.
+fn model_view(scripts: [Script]) -> Nbbo {
+  replies = List.filled_by(scripts.size, at => {
+    script = scripts[at]
+    Reply {
+      venue: "V{at}",
+      answer: if script.delay > 450ms { :timed_out } else { :quote(script.quote()) },
+    }
+  })
+
+  consolidation.consolidate(replies, Clock.now(), 1s)
+}
+
+test "agrees with a model that trades one share at a time" (
+  positions: List<(Symbol, Held)>,
+  samples: List<Samples>,
+) {
+  venues = numbered_venues(samples.size)
+  var symbols = List<Symbol>(), scripts = Map<(Text, Text), Script>(), waited = 0s
+  for (symbol, _) in positions { symbols.push_unique(symbol) }
+  for symbol in symbols {
+    for at, venue in venues {
+      script = samples[at][Int(symbol)].script()
+      scripts[(venue, symbol.name)] = script
+      waited = max(waited, min(script.delay, 450ms))
+    }
+  }
+
+  started = Clock.now()
+  valuation = with Feed = FakeFeed { scripts } {
+    value(positions.map(((symbol, shares)) => (symbol.name, shares)), venues, 1s, 450ms)
+  }
+
+  expect valuation.as_of == started + waited and Clock.now() == valuation.as_of
+  expect valuation.holdings.size == symbols.size
+  expect Feed.latest.calls.size == symbols.size * venues.size
+
+  var expected = Valuation { ..value([]), holdings: valuation.holdings }
+  for at, symbol in symbols {
+    shares = positions.sum(((held, count)) => if held == symbol { Int(count) } else { 0 })
+    answers = venues.map(venue => scripts[(venue, symbol.name)].after(waited))
+    view = model_view(answers)
+    exit = model_exit(shares, answers)
+    mark: i128? = if shares == 0 { 0 } else { exit.fills.first().map(best => best.price * shares) }
+    expect valuation.holdings[at] == ValuedHolding { symbol: symbol.name, shares, view, mark, exit }
+
+    if mark is some(amount) {
+      expected.total_mark += amount
+    } else {
+      expected.unmarked.push(symbol.name)
+    }
+
+    expected.total_cash += exit.cash
+    if exit.uncovered > 0 { expected.uncovered.push(symbol.name) }
+    if shares != 0 and view.market == :crossed { expected.crossed.push(symbol.name) }
+  }
+
+  expect valuation == expected
 }
