@@ -1,4 +1,4 @@
-//! Builds the best bid and offer for an instrument from the quotes of several venues.
+//! Builds the best bid and offer from the quotes of several venues, and values portfolios by them.
 //!
 //! This is a thin layer over `stet_nbbo`, the crate that Stet generates. That crate ends the whole call
 //! if a feed returns an error or panics, before any Stet code can see it, so those are caught here.
@@ -15,7 +15,8 @@ use std::task::{Context, Poll};
 use stet_nbbo::stet::{BoxError, Error, Micros};
 
 pub use on_threads::OnThreads;
-pub use stet_nbbo::{mirror, stet, MAX_PRICE};
+pub use stet_nbbo::{mirror, stet, MAX_POSITION, MAX_PRICE, MAX_REQUESTS};
+pub use stet_nbbo::{BadPortfolio, Exit, Fill, Position, Valuation, ValuedHolding};
 pub use stet_nbbo::{BadRequest, Best, Exclusion, Market, Nbbo, Reason};
 pub use stet_nbbo::{Feed, FeedLatest, Level, Quote, Venue};
 
@@ -34,6 +35,21 @@ pub async fn best_bid_offer(
     feed: &impl Feed,
 ) -> Result<Nbbo, Error<BadRequest>> {
     stet_nbbo::best_bid_offer(symbol, venues, max_age, timeout, &Contained(feed)).await
+}
+
+/// Nets the positions, asks every venue about every holding at once, and returns each holding's view, mark
+/// and exit, with the portfolio's sums.
+///
+/// The other arguments are as for [`best_bid_offer`], and a venue that fails for one symbol is left out of
+/// that symbol alone. Every age is measured at one time, when all the waiting is over.
+pub async fn value_portfolio(
+    positions: &[Position],
+    venues: &[Venue],
+    max_age: Micros,
+    timeout: Micros,
+    feed: &impl Feed,
+) -> Result<Valuation, Error<BadPortfolio>> {
+    stet_nbbo::value_portfolio(positions, venues, max_age, timeout, &Contained(feed)).await
 }
 
 /// A feed that never returns an error or panics.
