@@ -1,0 +1,96 @@
+//! Values the largest portfolios. These use the real clock, so the margins are wide.
+
+use desk::{quote, venue, SimulatedFeed};
+use nbbo::stet::{block_on, BoxError, Error, Micros};
+use nbbo::*;
+use std::future::pending;
+use std::sync::atomic::{AtomicUsize, Ordering::SeqCst};
+use std::sync::{Mutex, PoisonError};
+use std::time::{Duration, Instant};
+
+const MAX_AGE: Micros = Micros::from_secs(10);
+const TIMEOUT: Micros = Micros::from_secs(2);
+
+fn long_one_of_each(count: usize) -> Vec<Position> {
+    (0..count).map(|number| Position { symbol: format!("S{number}"), shares: 1 }).collect()
+}
+
+/// The last of them is called SILENT.
+fn venues(count: usize) -> Vec<Venue> {
+    (1..count).map(|number| venue(&format!("V{number}"))).chain([venue("SILENT")]).collect()
+}
+
+/// Never answers for SILENT, and bids 100 for 10 shares at any other venue.
+#[derive(Default)]
+struct CountingFeed(AtomicUsize);
+
+impl Feed for CountingFeed {
+    async fn latest(&self, venue: String, _: String, _: String) -> Result<FeedLatest, BoxError> {
+        self.0.fetch_add(1, SeqCst);
+        if venue == "SILENT" {
+            return pending().await;
+        }
+        Ok(quote((100, 10), (101, 10), Duration::ZERO))
+    }
+}
+
+/// Two of these at once could have more requests waiting than a process has room for.
+fn alone<T>(work: impl FnOnce() -> T) -> T {
+    static TURN: Mutex<()> = Mutex::new(());
+    let _turn = TURN.lock().unwrap_or_else(PoisonError::into_inner);
+    work()
+}
+
+/// Checks that the call takes about one timeout, and that each symbol leaves out just SILENT.
+fn value_despite_silence(positions: &[Position], venues: &[Venue], feed: &impl Feed) -> Valuation {
+    let (valuation, seconds) = alone(|| {
+        let started = Instant::now();
+        let valuation = block_on(value_portfolio(positions, venues, MAX_AGE, TIMEOUT, feed)).unwrap();
+        (valuation, started.elapsed().as_secs_f64())
+    });
+
+    assert!((1.9..8.0).contains(&seconds), "it took {seconds} s");
+    for holding in &valuation.holdings {
+        assert_eq!(holding.view.excluded, [Exclusion { venue: "SILENT".into(), reason: Reason::TimedOut }]);
+        assert_eq!(holding.view.as_of, valuation.as_of);
+    }
+    valuation
+}
+
+#[test]
+fn twenty_thousand_requests_take_about_one_timeout_and_no_more_are_allowed() {
+    let (mut positions, venues, feed) = (long_one_of_each(1_250), venues(16), CountingFeed::default());
+    let valuation = value_despite_silence(&positions, &venues, &feed);
+    assert_eq!((valuation.total_mark, valuation.total_cash), (125_000, 125_000));
+    assert_eq!(feed.0.swap(0, SeqCst), 20_000);
+
+    positions.push(Position { symbol: "S7".into(), shares: 1 });
+    let valuation = value_despite_silence(&positions, &venues, &feed);
+    assert_eq!((valuation.total_mark, valuation.total_cash), (125_100, 125_100));
+    assert_eq!(feed.0.swap(0, SeqCst), 20_000);
+
+    positions.push(Position { symbol: "NEW".into(), shares: 1 });
+    let result = block_on(value_portfolio(&positions, &venues, MAX_AGE, TIMEOUT, &feed));
+    let Err(Error::Failed(refusal)) = result else { panic!("it wasn't refused") };
+    assert_eq!(refusal, BadPortfolio::TooManyRequests { holdings: 1_251, venues: 16 });
+    assert_eq!(feed.0.load(SeqCst), 0);
+}
+
+#[test]
+fn twenty_thousand_holdings_can_wait_for_one_venue() {
+    let feed = CountingFeed::default();
+    let valuation = value_despite_silence(&long_one_of_each(20_000), &venues(1), &feed);
+    assert_eq!((feed.0.load(SeqCst), valuation.unmarked.len()), (20_000, 20_000));
+}
+
+#[test]
+fn a_net_beyond_64_bits_is_exact() {
+    let feed = SimulatedFeed::default().with("A", quote((1, 1), (MAX_PRICE, i64::MAX), Duration::ZERO));
+    let positions = vec![Position { symbol: String::new(), shares: -MAX_POSITION }; 10_000_000];
+    let call = value_portfolio(&positions, feed.venues(), Micros::from_secs(600), TIMEOUT, &feed);
+    let valuation = alone(|| block_on(call)).unwrap();
+
+    let (size, quoted) = (10_i128.pow(19), i128::from(i64::MAX));
+    assert_eq!((valuation.holdings[0].shares, valuation.holdings[0].exit.uncovered), (-size, size - quoted));
+    assert_eq!((valuation.total_mark, valuation.total_cash), (-10_i128.pow(31), -quoted * 10_i128.pow(12)));
+}
