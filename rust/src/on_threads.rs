@@ -1,7 +1,7 @@
 //! Keeps a feed that blocks from holding up the call and the other venues.
 
 use crate::{Contained, Feed, FeedLatest};
-use std::collections::{HashMap, VecDeque};
+use std::collections::{BTreeMap, HashMap};
 use std::future::{poll_fn, Future};
 use std::io;
 use std::mem;
@@ -24,8 +24,9 @@ pub struct OnThreads<F> {
 #[derive(Default)]
 struct Lane {
     threads: usize,
-    /// Oldest first.
-    waiting: VecDeque<Arc<Job>>,
+    /// By number, so oldest first. A portfolio may withdraw thousands at once, too many to search for each.
+    waiting: BTreeMap<u64, Arc<Job>>,
+    next_number: u64,
     /// Whether a caller has given up since a thread last took a job.
     is_behind: bool,
 }
@@ -60,8 +61,10 @@ impl<F: Feed + Send + Sync + 'static> OnThreads<F> {
             thread::Builder::new().spawn(move || serve(&*feed, &venue, &lane))?;
             locked.threads += 1;
         }
-        locked.waiting.push_back(job.clone());
-        Ok(Ticket { lane: lane.clone(), job, is_answered: false })
+        let number = locked.next_number;
+        locked.next_number += 1;
+        locked.waiting.insert(number, job.clone());
+        Ok(Ticket { lane: lane.clone(), number, job, is_answered: false })
     }
 }
 
@@ -78,6 +81,7 @@ impl<F: Feed + Send + Sync + 'static> Feed for OnThreads<F> {
 /// A caller's interest in a job. Dropping it before the answer withdraws the job.
 struct Ticket {
     lane: Arc<Mutex<Lane>>,
+    number: u64,
     job: Arc<Job>,
     is_answered: bool,
 }
@@ -86,7 +90,7 @@ impl Drop for Ticket {
     fn drop(&mut self) {
         if !self.is_answered {
             let mut lane = self.lane.lock().unwrap();
-            lane.waiting.retain(|job| !Arc::ptr_eq(job, &self.job));
+            lane.waiting.remove(&self.number);
             lane.is_behind = true;
             self.job.abandoned.fill(());
         }
@@ -109,11 +113,11 @@ fn next_job(lane: &Mutex<Lane>) -> Option<Arc<Job>> {
     let mut lane = lane.lock().unwrap();
     // When a venue can't keep up, its oldest requests are about to time out. Taking only those would
     // answer none in time.
-    let job = if mem::take(&mut lane.is_behind) { lane.waiting.pop_back() } else { lane.waiting.pop_front() };
+    let job = if mem::take(&mut lane.is_behind) { lane.waiting.pop_last() } else { lane.waiting.pop_first() };
     if job.is_none() {
         lane.threads -= 1;
     }
-    job
+    job.map(|(_, job)| job)
 }
 
 /// Runs a request on this thread, and drops it if `stop` is filled while it's waiting.

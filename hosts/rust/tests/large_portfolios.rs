@@ -84,6 +84,12 @@ fn twenty_thousand_holdings_can_wait_for_one_venue() {
 }
 
 #[test]
+fn twenty_thousand_requests_that_wait_for_a_thread_take_about_one_timeout() {
+    let feed = OnThreads::new(CountingFeed::default(), 4);
+    assert_eq!(value_despite_silence(&long_one_of_each(20_000), &venues(1), &feed).unmarked.len(), 20_000);
+}
+
+#[test]
 fn a_net_beyond_64_bits_is_exact() {
     let feed = SimulatedFeed::default().with("A", quote((1, 1), (MAX_PRICE, i64::MAX), Duration::ZERO));
     let positions = vec![Position { symbol: String::new(), shares: -MAX_POSITION }; 10_000_000];
