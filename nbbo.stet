@@ -5,7 +5,7 @@ must only panic explicitly
 import tasks
 import ./src/consolidation { Nbbo, Reply, consolidate }
 import ./src/feed { Feed, Venue }
-import ./src/netting { Position }
+import ./src/netting { Holding, Position }
 import ./src/valuation { Valuation }
 
 claim never uses Feed except [best_bid_offer, value_portfolio]
@@ -89,7 +89,7 @@ export fn best_bid_offer(
   }
 
   claim before consolidate(replies, now, limit) {
-    limit == max_age and last Clock.now returned now and are_answers_of(replies, venues)
+    limit == max_age and last Clock.now returned now and are_answers_of(replies, venues, symbol)
   }
 
   // No venue has to queue behind another, which would add their timeouts together.
@@ -115,6 +115,52 @@ export fn value_portfolio(
   max_age: Duration,
   timeout: Duration,
 ) waits -> Valuation fails BadPortfolio {
+  spec netted = netting.net(positions)
+  spec is_good_request = 0s < timeout < max_age and has_distinct_names(venues)
+
+  claim succeeds
+    == (is_good_request and positions.all(is_within_limit) and netted.size * venues.size <= 20_000)
+  claim if fails { Feed.latest never called }
+  claim if not is_good_request { fails :bad_request(_) }
+  claim if fails :bad_request(:timeout_not_positive) { timeout <= 0s }
+  claim if fails :bad_request(:timeout_not_below_max_age) { timeout >= max_age }
+  claim if fails :bad_request(:duplicate_venue(name)) { is_repeated(name, venues) }
+  claim if fails :position_too_large(symbol) {
+    any position in positions { position.symbol == symbol and not is_within_limit(position) }
+  }
+
+  claim if fails :too_many_requests(holding_count, venue_count) {
+    holding_count == netted.size
+      and venue_count == venues.size
+      and holding_count * venue_count > 20_000
+  }
+
+  // Each holding is valued from what each venue really answered for its symbol, under the caller's
+  // limits.
+  claim if succeeds {
+    valuation.add_up returned result and Feed.latest.calls.size == netted.size * venues.size
+  }
+
+  claim before ask(_, _, time_allowed) { time_allowed == timeout }
+  claim before valuation.value_holding(holding, replies, now, limit) {
+    limit == max_age
+      and last Clock.now returned now
+      and are_answers_of(replies, venues, holding.symbol)
+  }
+
+  claim before valuation.add_up(valued, now) {
+    last Clock.now returned now and valued.size == netted.size and every at, each in valued {
+      any valuation.value_holding(holding, _, _, _) returned value {
+        holding == netted[at] and value == each
+      }
+    }
+  }
+
+  // No request has to queue behind another, and the clock is read once, after them all.
+  claim before tasks.Tasks.room(most) { most >= netted.size * venues.size }
+  claim before Feed.latest(_, _, _) { Clock.now never called }
+  claim Clock.now.calls.size <= 1
+
   if find_fault(venues, max_age, timeout) is some(reason) { fail :bad_request(reason) }
   if positions.first_where(position => position.is_too_large()) is some(position) {
     fail :position_too_large(position.symbol)
@@ -125,18 +171,46 @@ export fn value_portfolio(
     fail :too_many_requests(holdings.size, venues.size)
   }
 
-  // Only the requests get tasks. With one for each holding too, 20,000 holdings at one venue would
-  // need more stacks than a process can have.
-  width = venues.size
-  requests = List.filled_by(holdings.size * width, at => at)
-  replies = tasks.map(requests, at => ask(venues[at % width], holdings[at / width].symbol, timeout))
-
+  replies = ask_about_each(holdings, venues, timeout)
   now = Clock.now()
-  valued = List.filled_by(holdings.size, at => {
-    valuation.value_holding(holdings[at], replies[at * width..(at + 1) * width], now, max_age)
-  })
-
+  valued = List.filled_by(
+    holdings.size,
+    at => valuation.value_holding(holdings[at], replies[at], now, max_age),
+  )
   valuation.add_up(valued, now)
+}
+
+// Returns a list of replies for each holding. Only the requests get tasks, since with one for each
+// holding too, 20,000 holdings at one venue would need more stacks than a process can have.
+fn ask_about_each(holdings: [Holding], venues: [Venue], timeout: Duration) -> List<List<Reply>> {
+  proved require timeout > 0s and holdings.size * venues.size <= max_requests
+  claim result.size == holdings.size
+  claim Feed.latest.calls.size == holdings.size * venues.size
+  claim every at, replies in result { are_answers_of(replies, venues, holdings[at].symbol) }
+
+  width = venues.size
+  requests = List.filled_by(holdings.size * width, at => (at / width, at % width))
+  replies =
+    tasks.map(requests, ((row, column)) => ask(venues[column], holdings[row].symbol, timeout))
+  prove every at, reply in replies { reply.venue == venues[requests[at].1].name }
+  prove every at, reply in replies {
+    any ask(venue, symbol, _) returned answered {
+      venue == venues[requests[at].1]
+        and symbol == holdings[requests[at].0].symbol
+        and answered == reply
+    }
+  }
+
+  prove every row in 0..holdings.size {
+    every column in 0..width {
+      row * width + column < requests.size and requests[row * width + column] == (row, column)
+    }
+  }
+
+  List.filled_by(
+    holdings.size,
+    row => List.filled_by(width, column => copy replies[row * width + column]),
+  )
 }
 
 fn find_fault(venues: [Venue], max_age: Duration, timeout: Duration) -> BadRequest? {
@@ -186,11 +260,16 @@ fn ask(venue: Venue, symbol: Str, timeout: Duration) -> Reply {
 // The runtime counts in whole milliseconds, and no further than 557 years.
 spec fn deadline_in_ms(timeout: Duration) -> Int { min(timeout.micros().ceil_div(1000), 1 << 44) }
 
-spec fn are_answers_of(replies: [Reply], venues: [Venue]) -> Bool {
+spec fn are_answers_of(replies: [Reply], venues: [Venue], symbol: Str) -> Bool {
   replies.size == venues.size and every at, reply in replies {
-    reply.venue == venues[at].name
-      and any ask(venue, _, _) returned answered { venue == venues[at] and answered == reply }
+    reply.venue == venues[at].name and any ask(venue, asked_for, _) returned answered {
+      venue == venues[at] and asked_for == symbol and answered == reply
+    }
   }
+}
+
+spec fn is_within_limit(position: Position) -> Bool {
+  -1_000_000_000_000 <= position.shares <= 1_000_000_000_000
 }
 
 spec fn has_distinct_names(venues: [Venue]) -> Bool {

@@ -28,7 +28,7 @@ spec fn fresh_entry(reply: Reply, side: Side, now: Moment, max_age: Duration) ->
   Entry { venue: reply.venue, price: level.price, size: level.size }
 }
 
-spec fn fresh_entries(replies: [Reply], side: Side, now: Moment, max_age: Duration) -> [Entry] {
+pub spec fn fresh_entries(replies: [Reply], side: Side, now: Moment, max_age: Duration) -> [Entry] {
   replies.filter_map(reply => fresh_entry(reply, side, now, max_age))
 }
 
@@ -147,6 +147,11 @@ pub fn consolidate(replies: [Reply], now: Moment, max_age: Duration) -> Nbbo {
 
 // Every fresh quote on one side, and not just the best, in the venues' order.
 pub fn depth(replies: [Reply], side: Side, now: Moment, max_age: Duration) -> List<Entry> {
+  proved require is_one_per_venue(replies)
+  claim result == fresh_entries(replies, side, now, max_age)
+  claim result.all(entry => entry.size > 0)
+    and book.has_no_repeats(result.map(entry => entry.venue))
+
   replies.filter_map(reply => {
     :fresh(quote) = screening.screen(reply.answer, now, max_age) else return none
     level = try if side is :bid { quote.bid } else { quote.offer }

@@ -1,8 +1,14 @@
 // Exact arithmetic on amounts of money, in ticks.
 
-pub fn worth(shares: i128, price: Int) -> i128 { shares.checked_mul(price) else out_of_range() }
+pub fn worth(shares: i128, price: Int) -> i128 {
+  claim result == shares * price
+
+  shares.checked_mul(price) else out_of_range()
+}
 
 pub fn total(amounts: [i128]) -> i128 {
+  claim result == amounts.sum()
+
   var sum: i128 = 0
   for amount in amounts { sum = sum.checked_add(amount) else out_of_range() }
   sum

@@ -2,7 +2,7 @@
 
 import ./book { Side }
 import ./consolidation { Nbbo, Reply }
-import ./exits { Exit }
+import ./exits { Exit, Fill }
 import ./netting { Holding }
 import ./ticks
 
@@ -35,12 +35,56 @@ pub data Valuation {
   as_of: Moment,
 }
 
+spec fn is_right_mark(mark: i128?, shares: Int, view: Nbbo) -> Bool {
+  if shares == 0 { return mark == 0 }
+  best = (if shares > 0 { view.bid } else { view.offer }) else return mark is none
+  mark is some(amount) and amount == shares * best.price
+}
+
+// Whatever counts as fresh, this venue really quoted these shares at this price, and lately.
+spec fn is_backed(
+  fill: Fill,
+  is_long: Bool,
+  replies: [Reply],
+  now: Moment,
+  max_age: Duration,
+) -> Bool {
+  any reply in replies {
+    reply.venue == fill.venue
+      and reply.answer is :quote(quote)
+      and quote.unix_micros + max_age.micros() >= now.micros()
+      and (if is_long { quote.bid } else { quote.offer }) is some(level)
+      and level.price == fill.price
+      and 0 < fill.shares <= level.size
+  }
+}
+
 pub fn value_holding(
   holding: Holding,
   replies: [Reply],
   now: Moment,
   max_age: Duration,
 ) -> ValuedHolding {
+  proved require consolidation.is_one_per_venue(replies)
+
+  spec bids = consolidation.fresh_entries(replies, :bid, now, max_age)
+  spec offers = consolidation.fresh_entries(replies, :offer, now, max_age)
+
+  claim result.symbol == holding.symbol and result.shares == holding.shares
+  claim result.view == consolidation.consolidate(replies, now, max_age)
+  claim is_right_mark(result.mark, holding.shares, result.view)
+  claim if holding.shares > 0 { exits.is_exit_of(result.exit, :bid, bids, holding.shares) }
+  claim if holding.shares < 0 {
+    exits.is_exit_of(result.exit, :offer, offers, -holding.shares)
+  }
+
+  claim if holding.shares == 0 { result.exit == Exit { fills: [], cash: 0, uncovered: 0 } }
+
+  // The desk never counts on a trade that no venue has offered lately.
+  claim every fill in result.exit.fills {
+    is_backed(fill, holding.shares > 0, replies, now, max_age)
+  }
+
   Holding { symbol, shares } = holding
   view = consolidation.consolidate(replies, now, max_age)
   side: Side = if shares > 0 { :bid } else { :offer }
@@ -51,6 +95,20 @@ pub fn value_holding(
 }
 
 pub fn add_up(take holdings: List<ValuedHolding>, now: Moment) -> Valuation {
+  spec given = old holdings
+
+  claim result.holdings == given and result.as_of == now
+  claim result.total_mark == given.sum(holding => holding.mark else 0)
+  claim result.total_cash == given.sum(holding => holding.exit.cash)
+  claim result.unmarked
+    == given.filter(holding => holding.mark is none).map(holding => holding.symbol)
+  claim result.uncovered
+    == given.filter(holding => holding.exit.uncovered > 0).map(holding => holding.symbol)
+  claim result.crossed
+    == given
+      .filter(holding => holding.shares != 0 and holding.view.market is :crossed)
+      .map(holding => holding.symbol)
+
   Valuation {
     total_mark: ticks.total(holdings.filter_map(holding => holding.mark)),
     total_cash: ticks.total(holdings.map(holding => holding.exit.cash)),
