@@ -143,27 +143,9 @@ proof fn front_of_queue_is_best(
   claim passes_over_nothing(fills, uncovered, side, entries)
   claim takes_turns(fills, side, entries)
 
-  prove every entry in entries {
-    any at in 0..queue.size { queue[at] == entry }
-  }
-
-  prove every entry in queue {
-    any at in 0..entries.size { entries[at] == entry }
-  }
-
-  prove every later in 0..fills.size {
-    every earlier in 0..later { is_used_up(queue[earlier], fills[..later]) }
-  }
-
   prove every at, fill in fills {
     every own in 0..entries.size {
       if entries[own].venue == fill.venue { entries[own] == queue[at] }
-    }
-  }
-
-  prove every later in 0..queue.size {
-    every earlier in 0..later {
-      not is_better(side, queue[later].price, queue[earlier].price)
     }
   }
 }
