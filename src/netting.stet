@@ -10,7 +10,8 @@ pub data Position {
 // The most shares that a single position may have, long or short. A net may be larger.
 export const max_position = 1_000_000_000_000
 
-// All the positions in one symbol. Ten million of the largest would overflow an Int.
+// All the positions in one symbol. Ten million of the largest would overflow an Int. The rule lets
+// a short's size be taken with `abs`.
 pub data Holding { symbol: Text, shares: i128 } where shares > i128.min_value()
 
 pub fn Position.is_too_large(self) -> Bool { not (-max_position <= @shares <= max_position) }
@@ -23,7 +24,7 @@ spec fn net_shares(positions: [Position], symbol: Str) -> Int {
   positions.sum(position => if position.symbol == symbol { position.shares } else { 0 })
 }
 
-// Each symbol's first position is after the last one's, so none is repeated.
+// Each symbol's first position is after those of the symbols before it, so none is repeated.
 spec fn are_in_order(symbols: [Text], positions: [Position]) -> Bool {
   every later in 0..symbols.size {
     first_place(positions, symbols[later]) is some(second) and every earlier in 0..later {
