@@ -6,6 +6,7 @@ use nbbo::*;
 use std::future::pending;
 use std::sync::atomic::{AtomicUsize, Ordering::SeqCst};
 use std::sync::{Mutex, PoisonError};
+use std::thread;
 use std::time::{Duration, Instant};
 
 const MAX_AGE: Micros = Micros::from_secs(10);
@@ -87,6 +88,23 @@ fn twenty_thousand_holdings_can_wait_for_one_venue() {
 fn twenty_thousand_requests_that_wait_for_a_thread_take_about_one_timeout() {
     let feed = OnThreads::new(CountingFeed::default(), 4);
     assert_eq!(value_despite_silence(&long_one_of_each(20_000), &venues(1), &feed).unmarked.len(), 20_000);
+}
+
+#[test]
+fn twenty_thousand_requests_that_block_can_share_fewer_threads() {
+    struct BlockingFeed;
+    impl Feed for BlockingFeed {
+        async fn latest(&self, _: String, _: String, _: String) -> Result<FeedLatest, BoxError> {
+            thread::sleep(Duration::from_millis(20));
+            Ok(quote((100, 10), (101, 10), Duration::ZERO))
+        }
+    }
+
+    let (positions, venues, feed) = (long_one_of_each(1_250), venues(16), OnThreads::new(BlockingFeed, 32));
+    let call = value_portfolio(&positions, &venues, Micros::from_secs(600), Micros::from_secs(60), &feed);
+    let valuation = alone(|| block_on(call)).unwrap();
+    assert!(valuation.holdings.iter().all(|holding| holding.view.excluded.is_empty()));
+    assert_eq!((valuation.total_mark, valuation.total_cash), (125_000, 125_000));
 }
 
 #[test]
