@@ -1,7 +1,7 @@
 # Notes
 
 ## Open questions
-None.
+- **Will a feed that blocks serve a portfolio of more than about 10,000 requests?** Rule 6 then asks for more threads than a stock Linux has room for. With a thread for each of 1,250 holdings at 16 venues that all blocked for 2 s, the process aborted. `OnThreads` keeps to the limit that you give it and adds none of its own, so README.md says how many threads fit. With that many, enough symbols that hang at one venue can time out its other symbols too. Raising `vm.max_map_count`, or a feed that doesn't block, should avoid both.
 
 ## Rules that must always hold
 1. A quote that's older than my limit never sets a price, adds to a size or puts its venue at the best price.
@@ -25,7 +25,7 @@ None.
 - An empty list of venues gives an empty market, and isn't an error.
 - Every venue is asked, and its timeout runs from then. An answer that's only seen after that timeout counts as timed out, even if the thread was held up by another feed.
 - Under `OnThreads`, requests that wait for a thread go oldest first, except that the newest goes next after a caller has given up. One that's still waiting at its timeout is listed as timed out, and is never made.
-- Symbols are told apart by their exact text, so "ACME" and "acme" are two holdings. A position of 0 shares makes a holding like any other.
+- A position of 0 shares makes a holding like any other.
 - A portfolio with several faults is refused for the first of these: what `best_bid_offer` refuses, the first position that's too large, and too many requests. A position that's too large is refused even if another cancels it.
 - A portfolio with no venues makes no requests, so it may have any number of holdings. Each has an empty market.
 - A locked market isn't listed as crossed.

@@ -41,7 +41,10 @@ struct Job {
 impl<F> OnThreads<F> {
     /// A blocked thread can't be stopped, so a venue that hangs would keep another on every call. Once a
     /// venue has `max_threads_per_venue`, its requests wait for one, which counts toward their timeout. Allow
-    /// one for each call that you make at once, and keep the same `OnThreads` from call to call.
+    /// one for each symbol that you ask about at once, and keep the same `OnThreads` from call to call.
+    ///
+    /// A process that runs out of room for stacks may abort. On a stock Linux, keep the waiting requests plus
+    /// twice the threads, over all venues, under about 30,000. README.md has figures for a large portfolio.
     ///
     /// # Panics
     /// If `max_threads_per_venue` is 0, since no venue could ever be asked.
