@@ -9,6 +9,7 @@ import ./src/netting { Holding, Position }
 import ./src/valuation { Valuation }
 
 claim never uses Feed except [best_bid_offer, value_portfolio]
+claim never uses Clock.now except [best_bid_offer, value_portfolio]
 
 // Nothing but `ask` sets a deadline, and nothing sleeps or cancels a request.
 claim never uses tasks except [tasks.map, ask]
@@ -159,6 +160,7 @@ export fn value_portfolio(
   // No request has to queue behind another, and the clock is read once, after them all.
   claim before tasks.Tasks.room(most) { most >= netted.size * venues.size }
   claim before Feed.latest(_, _, _) { Clock.now never called }
+  claim before Clock.now() { ask_about_each returned _ }
   claim Clock.now.calls.size <= 1
 
   if find_fault(venues, max_age, timeout) is some(reason) { fail :bad_request(reason) }
