@@ -1,7 +1,7 @@
 # Notes
 
 ## Open questions
-- **Will a feed that blocks serve a portfolio of more than about 10,000 requests?** Rule 6 then asks for more threads than a stock Linux has room for. With a thread for each of 1,250 holdings at 16 venues that all blocked for 2 s, the process aborted. `OnThreads` keeps to the limit that you give it and adds none of its own, so README.md says how many threads fit. With that many, enough symbols that hang at one venue can time out its other symbols too. Raising `vm.max_map_count`, or a feed that doesn't block, should avoid both.
+None.
 
 ## Rules that must always hold
 1. A quote that's older than my limit never sets a price, adds to a size or puts its venue at the best price.
@@ -41,3 +41,4 @@ The owner has decided these, which were open questions:
 - A venue whose own bid is at or above its own offer still counts, so it can set both best prices, and the market shows as locked or crossed.
 - Requests run on the caller's thread unless the feed is wrapped in `OnThreads`. Unwrapped, one feed that blocks past the timeout can get every venue listed as timed out, even one that had just answered. And 16 venues that each block for 200 ms take 3.2 s, which makes six of them stale under a 2 s limit.
 - Past about 30,000 waiting requests in one process, calls end with an error. They aren't queued.
+- The limits that README.md gives for a feed that blocks are acceptable. A thread for each holding only fits up to about 10,000 requests, and `OnThreads` adds no cap of its own, so past that the process can abort. With fewer threads, symbols that hang at one host can time out its other symbols too.
