@@ -1,29 +1,31 @@
 # Notes
 
 ## Open questions
-None.
+- **Should a call wait for a backup that it turns out not to need?** It does now, since ages are measured after the last feed has answered, and a main quote that's fresh when it arrives may be stale by then. So while a backup is silent, every call takes the whole timeout, even if every main host answers at once. As with any silent venue, that loses the quotes that had less than the timeout to spare, which may include that venue's own main quote. Giving up on such backups would avoid it, but you decided that the wait never ends early.
 
 ## Rules that must always hold
 1. A quote that's older than my limit never sets a price, adds to a size or puts its venue at the best price.
 2. No fresh venue bids more than the best bid or offers less than the best offer, and some fresh venue really quotes each.
 3. The size at a best price is the sum of the fresh sizes at that price, with no venue counted twice, and the venues named are the ones that quote it.
 4. The market is marked locked exactly when the best bid equals the best offer, and crossed exactly when the bid is higher.
-5. Every venue that's left out is listed with the reason, and no other venue is.
-6. A venue that's silent, down or sending nonsense costs me only that venue, and no more time than my timeout. But rule 1 comes first, so a quote that passes my limit while such a venue is awaited is left out too. That only happens to a quote that had less time to spare than the wait took. A feed that may block its thread needs `OnThreads` for this rule to hold, with a thread for each request that a venue has under way at once. For a portfolio, that's one for each holding. There a venue that fails for one symbol is left out of that symbol alone, though waiting for it ages every quote.
+5. Every venue that's left out is listed with the reason, and no other venue is. One with a backup is only left out if neither host's answer counts, and then it's listed once, with the main host's reason.
+6. A venue that's silent, down or sending nonsense costs me only that venue, and no more time than my timeout. But rule 1 comes first, so a quote that passes my limit while such a venue is awaited is left out too. That only happens to a quote that had less time to spare than the wait took. A feed that may block its thread needs `OnThreads` for this rule to hold, with a thread for each request that a venue has under way at one host. For a portfolio, that's one for each holding. There a venue that fails for one symbol is left out of that symbol alone, though waiting for it ages every quote. A venue with a backup still costs one timeout at most, and trouble at one of its hosts doesn't cost me the other.
 7. An exit uses no quoted share twice, passes over no better fresh price, and leaves shares uncovered only when that side's fresh quotes are used up. Filled plus uncovered is exactly my holding's size.
-8. Rules 1 to 6 hold for every symbol of a portfolio, at the result's one time. No mark or fill comes from a quote that's stale then, or from another symbol's.
+8. Rules 1 to 6, 10 and 11 hold for every symbol of a portfolio, at the result's one time. No mark or fill comes from a quote that's stale then, or from another symbol's.
 9. Every figure in a valuation is exact, and a holding that's missing from the sum of marks is always listed.
+10. A venue's prices and sizes for a symbol all come from one quote, and that's the main host's whenever it counts.
+11. A venue is listed as on its backup exactly when its quote came from there.
 
 ## Other rules
 - A timeout is rounded up to a whole millisecond.
 - Ages are measured once, after the last feed has answered or timed out.
 - A quote whose age is exactly the limit is fresh.
-- A venue may quote one side or neither. It isn't listed as left out for that.
+- A venue may quote one side or neither. It isn't listed as left out for that, and a backup's quote with neither side still puts its venue on its backup.
 - A feed that returns an error is listed as unavailable, with the error's text. One that panics is listed as unavailable too, unless it had already timed out.
 - One bad side spoils the whole quote.
-- Venues are told apart by their exact names. Several may share a host.
+- Venues are told apart by their exact names. Several may share a host. A backup may even be its venue's main host, which is then asked twice, and has one set of threads under `OnThreads`.
 - An empty list of venues gives an empty market, and isn't an error.
-- Every venue is asked, and its timeout runs from then. An answer that's only seen after that timeout counts as timed out, even if the thread was held up by another feed.
+- Every host is asked, and its timeout runs from then. An answer that's only seen after that timeout counts as timed out, even if the thread was held up by another feed.
 - Under `OnThreads`, requests that wait for a thread go oldest first, except that the newest goes next after a caller has given up. One that's still waiting at its timeout is listed as timed out, and is never made.
 - A position of 0 shares makes a holding like any other.
 - A portfolio with several faults is refused for the first of these: what `best_bid_offer` refuses, the first position that's too large, and too many requests. A position that's too large is refused even if another cancels it.
