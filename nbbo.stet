@@ -247,7 +247,7 @@ fn ask(venue: Venue, symbol: Str, timeout: Duration) -> Reply {
 
   claim any Feed.latest(_, _, _) returned answer {
     any tasks.Tasks.canceled() returned is_late {
-      if is_late { result.answer is :timed_out } else { result.answer == answer }
+      if is_late { result.main is :timed_out } else { result.main == answer }
     }
   }
 
@@ -255,7 +255,7 @@ fn ask(venue: Venue, symbol: Str, timeout: Duration) -> Reply {
     answer = Feed.latest(venue.name, venue.host, symbol)
 
     // The deadline can't interrupt a feed that blocks its thread, so an answer may still be late.
-    Reply { venue: venue.name, answer: if tasks.is_canceled() { :timed_out } else { answer } }
+    Reply { venue: venue.name, main: if tasks.is_canceled() { :timed_out } else { answer } }
   })
 }
 

@@ -55,6 +55,7 @@ test "the venues are asked at once, and named in the order they were given" {
     offer: Best { price: 102, size: 200, venues: ["BATS"] },
     market: :normal,
     excluded: [],
+    on_backup: [],
     as_of: started + 400ms,
   }
 }

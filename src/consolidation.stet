@@ -4,10 +4,18 @@ import ./book { Best, Entry, Market, Side }
 import ./feed { Quote }
 import ./screening { Answer, Reason, fresh_quote }
 
-pub data Reply { venue: Text, answer: Answer }
+// What a venue's hosts answered for one symbol.
+pub data Reply { venue: Text, main: Answer, backup: Answer? = none }
 
 // A venue that was left out.
 pub data Exclusion { venue: Text, reason: Reason }
+
+// A venue that counts by its backup's quote.
+pub data Fallback {
+  venue: Text,
+  // Why its main host was passed over.
+  reason: Reason,
+}
 
 // The national best bid and offer.
 pub data Nbbo {
@@ -18,12 +26,28 @@ pub data Nbbo {
   market: Market,
   // The venues that were left out, in the order that they were given.
   excluded: List<Exclusion>,
+  // The venues that count by their backup's quote, in the order that they were given.
+  on_backup: List<Fallback>,
   // The time at which the quotes' ages were measured.
   as_of: Moment,
 }
 
+// Which quote a venue counts by. Each reason is the main host's.
+type Standing = on_main(Quote) | on_backup(Quote, Reason) | left_out(Reason)
+
+// The one quote that all of a venue's prices and sizes come from.
+spec fn counted_quote(reply: Reply, now: Moment, max_age: Duration) -> Quote? {
+  fresh_quote(reply.main, now, max_age) else fresh_quote(try reply.backup, now, max_age)
+}
+
+spec fn is_on_backup(reply: Reply, now: Moment, max_age: Duration) -> Bool {
+  fresh_quote(reply.main, now, max_age) is none
+    and reply.backup is some(answer)
+    and fresh_quote(answer, now, max_age) is not none
+}
+
 spec fn fresh_entry(reply: Reply, side: Side, now: Moment, max_age: Duration) -> Entry? {
-  quote = fresh_quote(reply.answer, now, max_age) else return none
+  quote = counted_quote(reply, now, max_age) else return none
   level = (if side is :bid { quote.bid } else { quote.offer }) else return none
   Entry { venue: reply.venue, price: level.price, size: level.size }
 }
@@ -32,18 +56,25 @@ pub spec fn fresh_entries(replies: [Reply], side: Side, now: Moment, max_age: Du
   replies.filter_map(reply => fresh_entry(reply, side, now, max_age))
 }
 
+// The venue's quote, from the host that the view names for it.
+pub spec fn credited_quote(reply: Reply, view: Nbbo) -> Quote? {
+  is_listed = any fallback in view.on_backup { fallback.venue == reply.venue }
+  answer = if is_listed { try reply.backup } else { reply.main }
+  if answer is :quote(quote) { quote } else { none }
+}
+
 spec fn is_tradable(
   best: Best,
   side: Side,
   replies: [Reply],
-  now: Moment,
+  view: Nbbo,
   max_age: Duration,
 ) -> Bool {
   is_recent_at_each_venue = every venue in best.venues {
     any reply in replies {
       reply.venue == venue
-        and reply.answer is :quote(quote)
-        and quote.unix_micros + max_age.micros() >= now.micros()
+        and credited_quote(reply, view) is some(quote)
+        and quote.unix_micros + max_age.micros() >= view.as_of.micros()
         and (if side is :bid { quote.bid } else { quote.offer })?.price == best.price
     }
   }
@@ -80,7 +111,8 @@ pub spec fn is_one_per_venue(replies: [Reply]) -> Bool {
 pub fn consolidate(replies: [Reply], now: Moment, max_age: Duration) -> Nbbo {
   proved require is_one_per_venue(replies)
 
-  spec unusable = replies.filter(reply => fresh_quote(reply.answer, now, max_age) is none)
+  spec unusable = replies.filter(reply => counted_quote(reply, now, max_age) is none)
+  spec rescued = replies.filter(reply => is_on_backup(reply, now, max_age))
 
   claim book.is_best(result.bid, :bid, fresh_entries(replies, :bid, now, max_age))
   claim book.is_best(result.offer, :offer, fresh_entries(replies, :offer, now, max_age))
@@ -90,16 +122,23 @@ pub fn consolidate(replies: [Reply], now: Moment, max_age: Duration) -> Nbbo {
   claim result.excluded.size == unusable.size
   claim every at, exclusion in result.excluded {
     exclusion.venue == unusable[at].venue
-      and screening.is_true_reason(exclusion.reason, unusable[at].answer, now, max_age)
+      and screening.is_true_reason(exclusion.reason, unusable[at].main, now, max_age)
   }
 
-  // Whatever counts as fresh, the desk is never sent to a price that no venue has quoted lately.
-  claim if result.bid is some(best) { is_tradable(best, :bid, replies, now, max_age) }
-  claim if result.offer is some(best) { is_tradable(best, :offer, replies, now, max_age) }
+  claim result.on_backup.size == rescued.size
+  claim every at, fallback in result.on_backup {
+    fallback.venue == rescued[at].venue
+      and screening.is_true_reason(fallback.reason, rescued[at].main, now, max_age)
+  }
+
+  // Whatever counts as fresh, the desk is never sent to a price that no venue has quoted lately,
+  // or told the wrong host for it.
+  claim if result.bid is some(best) { is_tradable(best, :bid, replies, result, max_age) }
+  claim if result.offer is some(best) { is_tradable(best, :offer, replies, result, max_age) }
 
   // A venue with a recent quote is never lost because of what the other venues answered.
   claim every reply in replies {
-    if reply.answer is :quote(quote)
+    if reply.main is :quote(quote)
         and (now.micros() - quote.unix_micros).abs() <= max_age.micros() {
       is_honored(reply.venue, quote, result)
     }
@@ -109,7 +148,8 @@ pub fn consolidate(replies: [Reply], now: Moment, max_age: Duration) -> Nbbo {
   claim if result.bid is some(best) { book.has_no_repeats(best.venues) }
   claim if result.offer is some(best) { book.has_no_repeats(best.venues) }
 
-  var bids = List<Entry>(), offers = List<Entry>(), excluded = List<Exclusion>()
+  var bids = List<Entry>(), offers = List<Entry>()
+  var excluded = List<Exclusion>(), on_backup = List<Fallback>()
   for at, reply in replies {
     invariant bids == fresh_entries(replies[..at], :bid, now, max_age)
     invariant offers == fresh_entries(replies[..at], :offer, now, max_age)
@@ -124,17 +164,24 @@ pub fn consolidate(replies: [Reply], now: Moment, max_age: Duration) -> Nbbo {
     }
 
     venue = reply.venue
-    match screening.screen(reply.answer, now, max_age) {
-      :fresh(quote) => {
-        if quote.bid is some(level) {
-          bids.push(Entry { venue, price: level.price, size: level.size })
-        }
-
-        if quote.offer is some(level) {
-          offers.push(Entry { venue, price: level.price, size: level.size })
-        }
+    quote = match judge(reply, now, max_age) {
+      :on_main(main) => main
+      :on_backup(backup, reason) => {
+        on_backup.push(Fallback { venue, reason })
+        backup
       }
-      :left_out(reason) => excluded.push(Exclusion { venue, reason })
+      :left_out(reason) => {
+        excluded.push(Exclusion { venue, reason })
+        continue
+      }
+    }
+
+    if quote.bid is some(level) {
+      bids.push(Entry { venue, price: level.price, size: level.size })
+    }
+
+    if quote.offer is some(level) {
+      offers.push(Entry { venue, price: level.price, size: level.size })
     }
   }
 
@@ -142,7 +189,7 @@ pub fn consolidate(replies: [Reply], now: Moment, max_age: Duration) -> Nbbo {
   prove every entry in offers { entry.size > 0 }
   bid = book.find_best(:bid, bids)
   offer = book.find_best(:offer, offers)
-  Nbbo { bid, offer, market: book.classify(bid, offer), excluded, as_of: now }
+  Nbbo { bid, offer, market: book.classify(bid, offer), excluded, on_backup, as_of: now }
 }
 
 // Every fresh quote on one side, and not just the best, in the venues' order.
@@ -153,8 +200,25 @@ pub fn depth(replies: [Reply], side: Side, now: Moment, max_age: Duration) -> Li
     and book.has_no_repeats(result.map(entry => entry.venue))
 
   replies.filter_map(reply => {
-    :fresh(quote) = screening.screen(reply.answer, now, max_age) else return none
+    quote = match judge(reply, now, max_age) {
+      :on_main(counted) | :on_backup(counted, _) => counted
+      :left_out(_) => return none
+    }
+
     level = try if side is :bid { quote.bid } else { quote.offer }
     Entry { venue: reply.venue, price: level.price, size: level.size }
   })
+}
+
+fn judge(reply: Reply, now: Moment, max_age: Duration) -> Standing {
+  reason = match screening.screen(reply.main, now, max_age) {
+    :fresh(quote) => return :on_main(quote)
+    :left_out(why) => why
+  }
+
+  if reply.backup is some(answer) and screening.screen(answer, now, max_age) is :fresh(quote) {
+    :on_backup(quote, reason)
+  } else {
+    :left_out(reason)
+  }
 }

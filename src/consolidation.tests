@@ -3,7 +3,7 @@ import ./feed { Level }
 const now = Moment.from_seconds(1_800_000_000)
 
 fn quoting(venue: Str, bid: Level?, offer: Level?, age: Duration = 0s) -> Reply {
-  Reply { venue, answer: :quote(Quote { bid, offer, unix_micros: (now - age).micros() }) }
+  Reply { venue, main: :quote(Quote { bid, offer, unix_micros: (now - age).micros() }) }
 }
 
 fn level(price: Int, size: Int) -> Level { Level { price, size } }
@@ -12,7 +12,7 @@ test "a stale quote neither sets a price nor adds to a size" {
   replies = [
     quoting("ARCA", level(105, 900), level(102, 900), age: 3s),
     quoting("BATS", level(100, 10), level(102, 20)),
-    Reply { venue: "EDGX", answer: :timed_out },
+    Reply { venue: "EDGX", main: :timed_out },
     quoting("IEX", level(100, 5), level(103, 1), age: 2s),
   ]
 
@@ -24,6 +24,7 @@ test "a stale quote neither sets a price nor adds to a size" {
       Exclusion { venue: "ARCA", reason: :stale(3s) },
       Exclusion { venue: "EDGX", reason: :timed_out },
     ],
+    on_backup: [],
     as_of: now,
   }
 }
@@ -35,6 +36,35 @@ test "a venue that quotes one side or neither isn't left out" {
 
 test "a venue that crosses itself crosses the market" {
   expect consolidate([quoting("ARCA", level(101, 1), level(100, 1))], now, 2s).market == :crossed
+}
+
+fn bidding(price: Int, age: Duration = 0s) -> Answer {
+  quoting("IEX", level(price, 10), none, age).main
+}
+
+// A lone venue's best bid, why it's on its backup, and why it's left out.
+fn outcome(main: Answer, backup: Answer) -> (Int?, List<Reason>, List<Reason>) {
+  view = consolidate([Reply { venue: "IEX", main, backup }], now, 2s)
+  (view.bid?.price, view.on_backup.map(each => each.reason), view.excluded.map(each => each.reason))
+}
+
+test outcome {
+  bidding(100, 2s), bidding(102)          => (100, [], [])
+  bidding(100), :timed_out                => (100, [], [])
+  bidding(100, 2s + 1us), bidding(99, 2s) => (99, [:stale(2s + 1us)], [])
+  bidding(100, -3s), bidding(99, -2s)     => (99, [:future_dated(3s)], [])
+  :timed_out, bidding(99)                 => (99, [:timed_out], [])
+  :malformed, bidding(99)                 => (99, [:invalid_quote], [])
+  :unavailable("down"), bidding(99)       => (99, [:unavailable("down")], [])
+  :malformed, bidding(99, 2s + 1us)       => (none, [], [:invalid_quote])
+  :malformed, bidding(99, -2s - 1us)      => (none, [], [:invalid_quote])
+  bidding(100, 3s), :unavailable("down")  => (none, [], [:stale(3s)])
+}
+
+test "a quote with neither side counts, from either host" {
+  empty = quoting("IEX", none, none).main
+  expect outcome(empty, bidding(99)) == (none, [], [])
+  expect outcome(:timed_out, empty) == (none, [:timed_out], [])
 }
 
 // With so few prices and ages, generated venues often tie, lock, cross and sit on the limit.
@@ -65,12 +95,26 @@ fn model_best(samples: [Sample], side: Side) -> Best? {
 }
 
 fn Sample.reply(self, venue: Str) -> Reply {
-  if @is_silent { return Reply { venue, answer: :timed_out } }
+  if @is_silent { return Reply { venue, main: :timed_out } }
   quoting(venue, @bid.map(b => level(b.0, b.1)), @offer.map(o => level(o.0, o.1)), @age * 1s)
 }
 
-test "agrees with a search of every price" (samples: List<Sample>) {
-  view = consolidate(List.filled_by(samples.size, i => samples[i].reply("{i}")), now, 2s)
+data Hosts { main: Sample, backup: Sample? }
+
+test "agrees with a search of every price" (venues: List<Hosts>) {
+  var replies = List<Reply>(), samples = List<Sample>(), on_backup = List<Text>()
+  for index, hosts in venues {
+    backup = hosts.backup.map(sample => sample.reply("{index}").main)
+    replies.push(Reply { ..hosts.main.reply("{index}"), backup })
+    if not hosts.main.counts() and hosts.backup is some(spare) {
+      samples.push(spare)
+      if spare.counts() { on_backup.push("{index}") }
+    } else {
+      samples.push(hosts.main)
+    }
+  }
+
+  view = consolidate(replies, now, 2s)
   bid = model_best(samples, :bid)
   offer = model_best(samples, :offer)
   expect view.bid == bid and view.offer == offer
@@ -85,4 +129,5 @@ test "agrees with a search of every price" (samples: List<Sample>) {
   }
 
   expect view.excluded.map(exclusion => exclusion.venue) == left_out
+  expect view.on_backup.map(fallback => fallback.venue) == on_backup
 }

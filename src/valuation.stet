@@ -41,18 +41,19 @@ spec fn is_right_mark(mark: i128?, shares: Int, view: Nbbo) -> Bool {
   mark is some(amount) and amount == shares * best.price
 }
 
-// Whatever counts as fresh, this venue really quoted these shares at this price, and lately.
+// Whatever counts as fresh, this venue really quoted these shares at this price, and lately, at
+// the host that the view names.
 spec fn is_backed(
   fill: Fill,
   is_long: Bool,
   replies: [Reply],
-  now: Moment,
+  view: Nbbo,
   max_age: Duration,
 ) -> Bool {
   any reply in replies {
     reply.venue == fill.venue
-      and reply.answer is :quote(quote)
-      and quote.unix_micros + max_age.micros() >= now.micros()
+      and consolidation.credited_quote(reply, view) is some(quote)
+      and quote.unix_micros + max_age.micros() >= view.as_of.micros()
       and (if is_long { quote.bid } else { quote.offer }) is some(level)
       and level.price == fill.price
       and 0 < fill.shares <= level.size
@@ -82,7 +83,7 @@ pub fn value_holding(
 
   // The desk never counts on a trade that no venue has offered lately.
   claim every fill in result.exit.fills {
-    is_backed(fill, holding.shares > 0, replies, now, max_age)
+    is_backed(fill, holding.shares > 0, replies, result.view, max_age)
   }
 
   Holding { symbol, shares } = holding

@@ -11,7 +11,7 @@ fn quoting(venue: Str, bid: Int?, offer: Int?, age: Duration = 0s) -> Reply {
     unix_micros: (now - age).micros(),
   }
 
-  Reply { venue, answer: :quote(quote) }
+  Reply { venue, main: :quote(quote) }
 }
 
 fn valued(symbol: Str, shares: Int, replies: [Reply]) -> ValuedHolding {
@@ -41,6 +41,16 @@ test "a quote that's stale or dated too far ahead gives no mark and no fill" {
   expect long.mark == 1_500 and long.exit.fills == [Fill { venue: "B", price: 100, shares: 10 }]
   short = valued("ACME", -15, replies)
   expect short.mark == -1_545 and short.exit.fills == [Fill { venue: "B", price: 103, shares: 10 }]
+}
+
+test "a mark and its fills come from the backup's quote only if the main one doesn't count" {
+  backup = quoting("A", 102, 105).main
+  on_main = [Reply { ..quoting("A", 101, none), backup }]
+  expect valued("ACME", 15, on_main).exit.fills == [Fill { venue: "A", price: 101, shares: 10 }]
+  expect valued("ACME", -15, on_main).exit == Exit { fills: [], cash: 0, uncovered: 15 }
+
+  short = valued("ACME", -15, [Reply { ..quoting("A", 101, 104, age: 3s), backup }])
+  expect short.mark == -1_575 and short.exit.fills == [Fill { venue: "A", price: 105, shares: 10 }]
 }
 
 test "each list keeps the holdings' order, and has no holding that nets to zero" {

@@ -322,7 +322,7 @@ fn model_view(scripts: [Script]) -> Nbbo {
     script = scripts[at]
     Reply {
       venue: "V{at}",
-      answer: if script.delay > 450ms { :timed_out } else { :quote(script.quote()) },
+      main: if script.delay > 450ms { :timed_out } else { :quote(script.quote()) },
     }
   })
 

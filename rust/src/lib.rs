@@ -17,7 +17,7 @@ use stet_nbbo::stet::{BoxError, Error, Micros};
 pub use on_threads::OnThreads;
 pub use stet_nbbo::{mirror, stet, MAX_POSITION, MAX_PRICE, MAX_REQUESTS};
 pub use stet_nbbo::{BadPortfolio, Exit, Fill, Position, Valuation, ValuedHolding};
-pub use stet_nbbo::{BadRequest, Best, Exclusion, Market, Nbbo, Reason};
+pub use stet_nbbo::{BadRequest, Best, Exclusion, Fallback, Market, Nbbo, Reason};
 pub use stet_nbbo::{Feed, FeedLatest, Level, Quote, Venue};
 
 /// Asks every venue for its quote at once, and returns the best bid and offer among the fresh ones.
