@@ -6,13 +6,14 @@ import tasks
 import ./src/consolidation { Nbbo, Reply, consolidate }
 import ./src/feed { Feed, Venue }
 import ./src/netting { Holding, Position }
+import ./src/screening { Answer }
 import ./src/valuation { Valuation }
 
 claim never uses Feed except [best_bid_offer, value_portfolio]
 claim never uses Clock.now except [best_bid_offer, value_portfolio]
 
-// Nothing but `ask` sets a deadline, and nothing sleeps or cancels a request.
-claim never uses tasks except [tasks.map, ask]
+// Nothing but `ask_host` sets a deadline, and nothing sleeps or cancels a request.
+claim never uses tasks except [tasks.map, tasks.all, ask_host]
 claim never uses Timer
 
 // Why a call was refused. No feed has been asked.
@@ -34,7 +35,8 @@ BadRequest is Shown {
   }
 }
 
-// The most requests that a portfolio may need, counted as holdings times venues.
+// The most requests that a portfolio may need, counted as holdings times venues. Each backup counts
+// as one more venue.
 export const max_requests = 20_000
 
 // Why a portfolio was refused. No feed has been asked.
@@ -45,7 +47,7 @@ pub type BadPortfolio =
   | bad_request(BadRequest)
   // A position in this symbol has more than `max_position` shares, long or short.
   | position_too_large(Text)
-  // These multiply to more than `max_requests`.
+  // These multiply to more than `max_requests`. Each backup is counted in `venues`.
   | too_many_requests(holdings: Int, venues: Int)
 
 BadPortfolio is Shown {
@@ -61,6 +63,7 @@ BadPortfolio is Shown {
 }
 
 // Asks every venue for its quote at once, and returns the best bid and offer among the fresh ones.
+// A venue's backup is asked at the same time, and is used if its main host's answer doesn't count.
 //
 // `max_age` is the staleness limit, and `timeout` is how long each feed has to answer. Ages are
 // measured when the waiting is over, so keep the timeout well below the limit.
@@ -78,7 +81,7 @@ export fn best_bid_offer(
 
   // The result is worked out from what each venue really answered, under the caller's limits.
   claim if succeeds {
-    consolidate returned result and Feed.latest.calls.size == venues.size
+    consolidate returned result and Feed.latest.calls.size == host_count(venues)
   }
 
   claim before ask(venue, asked_for, time_allowed) {
@@ -86,7 +89,9 @@ export fn best_bid_offer(
   }
 
   claim before Feed.latest(name, host, asked_for) {
-    asked_for == symbol and any venue in venues { venue.name == name and venue.host == host }
+    asked_for == symbol and any venue in venues {
+      venue.name == name and (venue.host == host or venue.backup == host)
+    }
   }
 
   claim before consolidate(replies, now, limit) {
@@ -120,7 +125,9 @@ export fn value_portfolio(
   spec is_good_request = 0s < timeout < max_age and has_distinct_names(venues)
 
   claim succeeds
-    == (is_good_request and positions.all(is_within_limit) and netted.size * venues.size <= 20_000)
+    == (is_good_request
+      and positions.all(is_within_limit)
+      and netted.size * host_count(venues) <= 20_000)
   claim if fails { Feed.latest never called }
   claim if not is_good_request { fails :bad_request(_) }
   claim if fails :bad_request(:timeout_not_positive) { timeout <= 0s }
@@ -132,14 +139,14 @@ export fn value_portfolio(
 
   claim if fails :too_many_requests(holding_count, venue_count) {
     holding_count == netted.size
-      and venue_count == venues.size
+      and venue_count == host_count(venues)
       and holding_count * venue_count > 20_000
   }
 
   // Each holding is valued from what each venue really answered for its symbol, under the caller's
   // limits.
   claim if succeeds {
-    valuation.add_up returned result and Feed.latest.calls.size == netted.size * venues.size
+    valuation.add_up returned result and Feed.latest.calls.size == netted.size * host_count(venues)
   }
 
   claim before ask(_, _, time_allowed) { time_allowed == timeout }
@@ -169,9 +176,8 @@ export fn value_portfolio(
   }
 
   holdings = netting.net(positions)
-  if i128(holdings.size) * venues.size > max_requests {
-    fail :too_many_requests(holdings.size, venues.size)
-  }
+  hosts = venues.size + venues.count(venue => venue.backup is not none)
+  if i128(holdings.size) * hosts > max_requests { fail :too_many_requests(holdings.size, hosts) }
 
   replies = ask_about_each(holdings, venues, timeout)
   now = Clock.now()
@@ -187,7 +193,7 @@ export fn value_portfolio(
 fn ask_about_each(holdings: [Holding], venues: [Venue], timeout: Duration) -> List<List<Reply>> {
   proved require timeout > 0s and holdings.size * venues.size <= max_requests
   claim result.size == holdings.size
-  claim Feed.latest.calls.size == holdings.size * venues.size
+  claim Feed.latest.calls.size == holdings.size * host_count(venues)
   claim every at, replies in result { are_answers_of(replies, venues, holdings[at].symbol) }
 
   width = venues.size
@@ -221,12 +227,39 @@ fn find_fault(venues: [Venue], max_age: Duration, timeout: Duration) -> BadReque
   :duplicate_venue(try find_duplicate(venues))
 }
 
-// Each venue has a deadline of its own. Under a shared one, a feed that blocked its thread would
-// use up the time of the venues after it, and they would never be asked.
+// The backup is asked at once, and not when it's needed. By then a silent main host would have used
+// up the timeout, and a main quote may only turn out to be stale when all the waiting is over.
 fn ask(venue: Venue, symbol: Str, timeout: Duration) -> Reply {
   proved require timeout > 0s
   claim result.venue == venue.name
-  claim Feed.latest.calls.size == 1 and Feed.latest(venue.name, venue.host, symbol) called
+  claim Feed.latest.calls.size == if venue.backup is none { 1 } else { 2 }
+  claim before ask_host(name, _, asked_for, time_allowed) {
+    name == venue.name and asked_for == symbol and time_allowed == timeout
+  }
+
+  // Each answer is from its own host.
+  claim ask_host(host: venue.host) returned result.main
+  claim (result.backup is none) == (venue.backup is none)
+  claim if result.backup is some(answer) {
+    any ask_host(_, host, _, _) returned answered { venue.backup == host and answered == answer }
+  }
+
+  backup_host = venue.backup
+    else return Reply { venue: venue.name, main: ask_host(venue.name, venue.host, symbol, timeout) }
+
+  // The last of these starts first, and the other runs in this task, so each request has one stack.
+  (backup, main) = tasks.all(
+    () => ask_host(venue.name, backup_host, symbol, timeout),
+    () => ask_host(venue.name, venue.host, symbol, timeout),
+  )
+  Reply { venue: venue.name, main, backup }
+}
+
+// Each request has a deadline of its own. Under a shared one, a feed that blocked its thread would
+// use up the time of the hosts after it, and they would never be asked.
+fn ask_host(venue: Str, host: Str, symbol: Str, timeout: Duration) -> Answer {
+  proved require timeout > 0s
+  claim Feed.latest.calls.size == 1 and Feed.latest(venue, host, symbol) called
 
   // The feed is asked under one deadline, which is `timeout` away. A claim can't name
   // `tasks.limit_waits`, so these name the operations that it makes.
@@ -247,20 +280,24 @@ fn ask(venue: Venue, symbol: Str, timeout: Duration) -> Reply {
 
   claim any Feed.latest(_, _, _) returned answer {
     any tasks.Tasks.canceled() returned is_late {
-      if is_late { result.main is :timed_out } else { result.main == answer }
+      if is_late { result is :timed_out } else { result == answer }
     }
   }
 
   tasks.limit_waits(timeout, () => {
-    answer = Feed.latest(venue.name, venue.host, symbol)
+    answer = Feed.latest(venue, host, symbol)
 
     // The deadline can't interrupt a feed that blocks its thread, so an answer may still be late.
-    Reply { venue: venue.name, main: if tasks.is_canceled() { :timed_out } else { answer } }
+    if tasks.is_canceled() { :timed_out } else { answer }
   })
 }
 
 // The runtime counts in whole milliseconds, and no further than 557 years.
 spec fn deadline_in_ms(timeout: Duration) -> Int { min(timeout.micros().ceil_div(1000), 1 << 44) }
+
+spec fn host_count(venues: [Venue]) -> Int {
+  venues.sum(venue => if venue.backup is none { 1 } else { 2 })
+}
 
 spec fn are_answers_of(replies: [Reply], venues: [Venue], symbol: Str) -> Bool {
   replies.size == venues.size and every at, reply in replies {

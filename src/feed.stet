@@ -6,6 +6,8 @@ pub data Venue {
   name: Text,
   // Where its feed is. Only the caller's Feed interprets this.
   host: Text,
+  // A second host, whose quote is used when the main host's answer doesn't count.
+  backup: Text? = none,
 }
 
 // One side of a venue's quote.
@@ -31,11 +33,11 @@ pub data Quote {
 // below the huge numbers that some feeds send to mean "no price".
 export const max_price = 1_000_000_000_000
 
-// Fetches quotes. Calls for all the venues are under way at once on one thread, so wrap a feed that
+// Fetches quotes. Calls for all the hosts are under way at once on one thread, so wrap a feed that
 // may block in the Rust crate's `OnThreads`.
 pub port Feed {
-  // Returns the venue's latest quote for the symbol. If there's none to be had, return
-  // `unavailable` and say why. The crate in rust/ does that for a feed's errors and panics.
+  // Returns the venue's latest quote for the symbol, from that host. If there's none to be had,
+  // return `unavailable` and say why. The crate in rust/ does that for a feed's errors and panics.
   latest(venue: Str, host: Str, symbol: Str) dials host within forever
     -> quote(Quote) | unavailable(Text)
     guarded claim if result is :quote(quote) { quote.is_sane() }

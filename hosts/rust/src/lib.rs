@@ -39,7 +39,7 @@ impl Feed for SimulatedFeed {
 }
 
 pub fn venue(name: &str) -> Venue {
-    Venue { name: name.into(), host: format!("{}.example", name.to_lowercase()) }
+    Venue { name: name.into(), host: format!("{}.example", name.to_lowercase()), backup: None }
 }
 
 /// Makes a two-sided quote that's already `age` old. Each side is a price and a size.

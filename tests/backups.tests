@@ -1,0 +1,160 @@
+// Tests venues that have a backup host, starting with the cases in their ticket.
+
+import sim
+import tasks
+import ../nbbo { best_bid_offer, value_portfolio }
+import ../src/book { Best }
+import ../src/consolidation { Exclusion, Fallback, Nbbo }
+import ../src/exits { Fill }
+import ../src/feed { Feed, Level, Quote, Venue }
+import ../src/netting { Position }
+
+// How a fake host answers for one symbol. It blocks the thread for `blocks`, and then waits for
+// `delay`. It makes its quote `age` before it answers.
+data Script {
+  bid: Level? = none,
+  offer: Level? = none,
+  blocks: Duration = 0s,
+  delay: Duration = 0s,
+  age: Duration = 0s,
+  is_down: Bool = false,
+}
+
+// Its scripts are by host and symbol. Anything else is down.
+type FakeFeed { scripts: Map<(Text, Text), Script> }
+
+FakeFeed is Feed {
+  fn latest(self, _venue: Str, host: Str, symbol: Str) -> Feed.latest {
+    script = @scripts.get((host, symbol)) else return :unavailable("down")
+    if script.blocks > 0s { Timer.block_core(script.blocks) }
+    if script.delay > 0s and tasks.sleep(script.delay) is not :woke { return :canceled }
+    if script.is_down { return :unavailable("down") }
+    unix_micros = (Clock.now() - script.age).micros()
+    :quote(Quote { bid: script.bid, offer: script.offer, unix_micros })
+  }
+}
+
+fn level(price: Int, size: Int) -> Level { Level { price, size } }
+
+const venues: List<Venue> = [
+  Venue { name: "A", host: "a" },
+  Venue { name: "B", host: "b", backup: "b2" },
+  Venue { name: "C", host: "c" },
+]
+
+const b_main = Script { bid: level(101, 100), offer: level(104, 500) }
+const b_backup = Script { bid: level(102, 80), offer: level(105, 60) }
+const down = Script { is_down: true }
+const silent = Script { delay: 1h }
+
+// The ticket's quotes, with these for ACME at B's two hosts.
+fn usual_feed(main: Script = b_main, backup: Script = b_backup) -> FakeFeed {
+  var scripts = Map<(Text, Text), Script>()
+  scripts[("a", "ACME")] = Script { bid: level(100, 300), offer: level(103, 200) }
+  scripts[("b", "ACME")] = main
+  scripts[("b2", "ACME")] = backup
+  scripts[("c", "ACME")] = Script { bid: level(100, 400), offer: level(103, 100) }
+  scripts[("b", "BOLT")] = Script { bid: level(20, 10) }
+  scripts[("b2", "BOLT")] = Script { bid: level(21, 10) }
+  FakeFeed { scripts }
+}
+
+with Feed = usual_feed()
+
+// Also checks what B never changes, and that a portfolio gets the same view.
+fn view_of(main: Script, backup: Script = b_backup) -> Nbbo {
+  sim.set_max_delay(0ms)
+  with Feed = usual_feed(main, backup) {
+    valuation = value_portfolio([Position { symbol: "ACME", shares: 1 }], venues, 2s, 250ms)
+    view = best_bid_offer("ACME", venues, 2s, 250ms)
+    expect view.offer == Best { price: 103, size: 300, venues: ["A", "C"] }
+    expect view.market == :normal
+    expect valuation.holdings[0].view == Nbbo { ..view, as_of: valuation.as_of }
+    view
+  }
+}
+
+const from_main = Best { price: 101, size: 100, venues: ["B"] }
+const from_backup = Best { price: 102, size: 80, venues: ["B"] }
+const without_b = Best { price: 100, size: 700, venues: ["A", "C"] }
+
+test "a main quote that counts stands, though the backup's price is better" {
+  view = view_of(b_main)
+  expect view.bid == from_main and view.excluded.is_empty() and view.on_backup.is_empty()
+}
+
+test "a venue whose main host is down counts by its backup" {
+  view = view_of(down)
+  expect view.bid == from_backup and view.excluded.is_empty()
+  expect view.on_backup == [Fallback { venue: "B", reason: :unavailable("down") }]
+}
+
+test "a venue whose main quote is stale counts by its backup" {
+  view = view_of(Script { ..b_main, age: 5s })
+  expect view.bid == from_backup and view.excluded.is_empty()
+  expect view.on_backup == [Fallback { venue: "B", reason: :stale(5s) }]
+}
+
+test "if neither answer counts, the venue is left out once, with the main host's reason" {
+  view = view_of(down, each(Script { ..b_backup, age: 5s }, silent))
+  expect view.bid == without_b and view.on_backup.is_empty()
+  expect view.excluded == [Exclusion { venue: "B", reason: :unavailable("down") }]
+}
+
+test "a side that the main quote lacks isn't filled in from the backup" {
+  view = view_of(Script { ..b_main, bid: none })
+  expect view.bid == without_b and view.excluded.is_empty() and view.on_backup.is_empty()
+}
+
+test "in a portfolio, a venue falls back for each symbol by itself" with Feed = usual_feed(down) {
+  positions = [Position { symbol: "ACME", shares: 500 }, Position { symbol: "BOLT", shares: 10 }]
+  valuation = value_portfolio(positions, venues, 2s, 250ms)
+  expect valuation.total_mark == 51_200 and valuation.total_cash == 50_360
+
+  acme = valuation.holdings[0]
+  expect acme.mark == 51_000 and acme.exit.cash == 50_160
+  expect acme.view.on_backup == [Fallback { venue: "B", reason: :unavailable("down") }]
+  expect acme.exit.fills == [
+    Fill { venue: "B", price: 102, shares: 80 },
+    Fill { venue: "A", price: 100, shares: 300 },
+    Fill { venue: "C", price: 100, shares: 120 },
+  ]
+
+  bolt = valuation.holdings[1]
+  expect bolt.mark == 200 and bolt.exit.cash == 200 and bolt.view.on_backup.is_empty()
+}
+
+fn long_one_of_each(count: Size) -> List<Position> {
+  List.filled_by(count, i => Position { symbol: "S{i}", shares: 1 })
+}
+
+fn backed_up_venues(count: Size) -> List<Venue> {
+  List.filled_by(count, i => Venue { name: "V{i}", host: "main {i}", backup: "backup {i}" })
+}
+
+test "each backup counts as one more venue toward the 20,000 requests" {
+  expect value_portfolio(
+    long_one_of_each(1_251),
+    backed_up_venues(8),
+    10s,
+    2s,
+  ) fails :too_many_requests(1_251, 16)
+  expect value_portfolio(long_one_of_each(5_001), venues, 10s, 2s) fails :too_many_requests(
+    5_001,
+    4,
+  )
+  expect Feed.latest never called
+}
+
+test "each host is asked once, under its venue's name" with Feed = usual_feed(each(b_main, down)) {
+  _ = best_bid_offer("ACME", venues, 2s, 250ms)
+  expect Feed.latest.calls.size == 4
+  for (venue, host) in [("A", "a"), ("B", "b"), ("B", "b2"), ("C", "c")] {
+    expect Feed.latest(venue, host, "ACME") called
+  }
+}
+
+test "a backup that's also the main host is asked twice, but counted once" {
+  view = best_bid_offer("ACME", [Venue { name: "B", host: "b", backup: "b" }], 2s, 250ms)
+  expect Feed.latest.calls.size == 2 and view.bid == from_main and view.on_backup.is_empty()
+}
