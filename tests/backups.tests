@@ -158,3 +158,56 @@ test "a backup that's also the main host is asked twice, but counted once" {
   view = best_bid_offer("ACME", [Venue { name: "B", host: "b", backup: "b" }], 2s, 250ms)
   expect Feed.latest.calls.size == 2 and view.bid == from_main and view.on_backup.is_empty()
 }
+
+test "a silent main host costs one timeout, all of which its backup may use" {
+  started = Clock.now()
+  view = view_of(silent, Script { ..b_backup, delay: 249ms })
+  expect view.bid == from_backup and view.on_backup == [Fallback { venue: "B", reason: :timed_out }]
+  expect Clock.now() - started == 2 * 250ms  // `view_of` makes both calls.
+}
+
+test "a backup gets no extra time, however its main host fails" {
+  started = Clock.now()
+  view = view_of(each(silent, Script { ..down, delay: 200ms }), Script { ..b_backup, delay: 251ms })
+  expect view.bid == without_b and Clock.now() - started == 2 * 250ms
+}
+
+test "a main host that answers in time counts, though its backup is quicker or silent" {
+  view = view_of(Script { ..b_main, delay: 249ms }, each(b_backup, down, silent))
+  expect view.bid == from_main and view.excluded.is_empty() and view.on_backup.is_empty()
+}
+
+test "a main quote that goes stale while another venue is awaited gives way to its backup" {
+  sim.set_max_delay(0ms)
+  var fake = usual_feed(Script { ..b_main, age: 1.9s })
+  fake.scripts[("c", "ACME")] = silent
+  view = with Feed = fake { best_bid_offer("ACME", venues, 2s, 250ms) }
+  expect view.bid == from_backup
+  expect view.on_backup == [Fallback { venue: "B", reason: :stale(2.15s) }]
+}
+
+// This is the open question in NOTES.md.
+test "waiting for a silent backup ages its main quote like any other" {
+  expect view_of(Script { ..b_main, age: 1.75s }, silent).bid == from_main
+  expect view_of(Script { ..b_main, age: 1.9s }, silent).excluded
+    == [Exclusion { venue: "B", reason: :stale(2.15s) }]
+}
+
+test "a main host that blocks the thread doesn't use up its backup's time" {
+  view = view_of(Script { ..b_main, blocks: 500ms }, Script { ..b_backup, delay: each(0s, 249ms) })
+  expect view.bid == from_backup and view.on_backup == [Fallback { venue: "B", reason: :timed_out }]
+}
+
+test "whatever goes wrong, a venue's prices are all from the host that the view names" {
+  simulate(() => {
+    fake = usual_feed(Script { ..b_main, delay: 10ms }, Script { ..b_backup, delay: 10ms })
+    view = with Feed = fake { best_bid_offer("ACME", venues[1..2], 2s, 250ms) }
+    sides = [view.bid, view.offer].map(side => side.map(best => level(best.price, Int(best.size))))
+    match (view.on_backup.size, view.excluded.size) {
+      (0, 0) => expect sides == [b_main.bid, b_main.offer]
+      (1, 0) => expect sides == [b_backup.bid, b_backup.offer]
+      (0, 1) => expect view.market == :empty
+      else => panic("B is listed twice")
+    }
+  })
+}

@@ -2,8 +2,8 @@
 
 import sim
 import tasks
-import ../nbbo { BadPortfolio, value_portfolio }
-import ../src/consolidation { Exclusion, Nbbo, Reply }
+import ../nbbo { BadPortfolio, best_bid_offer, value_portfolio }
+import ../src/consolidation { Exclusion, Fallback, Nbbo, Reply }
 import ../src/exits { Exit, Fill }
 import ../src/feed { Feed, Level, Quote, Venue }
 import ../src/netting { Position }
@@ -17,11 +17,12 @@ fn Script.quote(self) -> Quote {
 }
 
 // Its scripts are by venue and symbol. Anything else is unavailable.
-type FakeFeed { scripts: Map<(Text, Text), Script> }
+type FakeFeed { scripts: Map<(Text, Text), Script>, backups: Map<(Text, Text), Script> = Map() }
 
 FakeFeed is Feed {
-  fn latest(self, venue: Str, _host: Str, symbol: Str) -> Feed.latest {
-    script = @scripts.get((venue, symbol)) else return :unavailable("not listed")
+  fn latest(self, venue: Str, host: Str, symbol: Str) -> Feed.latest {
+    scripts = if host == "backup" { @backups } else { @scripts }
+    script = scripts.get((venue, symbol)) else return :unavailable("not listed")
     if script.delay > 0s and tasks.sleep(script.delay) is not :woke { return :canceled }
     :quote(script.quote())
   }
@@ -266,8 +267,8 @@ type Delay = Int where 0 <= it <= 5
 type Age = Int where 0 <= it <= 11
 data Sample { bid: (Price, Quoted)?, offer: (Price, Quoted)?, delay: Delay, age: Age }
 
-// What one venue says about each symbol.
-type Samples = [Sample; 3]
+// What each of a venue's hosts says about each symbol.
+data Samples { main: [Sample; 3], backup: [Sample; 3]? }
 
 fn Sample.script(self) -> Script {
   Script {
@@ -281,10 +282,12 @@ fn Sample.script(self) -> Script {
 // The same script, with the age that its quote has once the call has waited this long.
 fn Script.after(self, waited: Duration) -> Script { Script { ..self, age: @age - @delay + waited } }
 
+fn Script.counts(self) -> Bool { @delay <= 450ms and @age <= 1s }
+
 // Trades one share at a time, each at the first venue with the best price that has any left.
 fn model_exit(shares: Int, scripts: [Script]) -> Exit {
   var left = scripts.map(script => {
-    if script.delay > 450ms or script.age > 1s { return none }
+    if not script.counts() { return none }
     if shares > 0 { script.bid } else { script.offer }
   })
 
@@ -316,7 +319,7 @@ fn model_exit(shares: Int, scripts: [Script]) -> Exit {
   exit
 }
 
-// The view that best_bid_offer makes of these answers.
+// The view that best_bid_offer makes of these answers, from venues with no backups.
 fn model_view(scripts: [Script]) -> Nbbo {
   replies = List.filled_by(scripts.size, at => {
     script = scripts[at]
@@ -329,35 +332,83 @@ fn model_view(scripts: [Script]) -> Nbbo {
   consolidation.consolidate(replies, Clock.now(), 1s)
 }
 
+// The answer that each venue is judged by, and the venues for which that's the backup's.
+fn model_choice(
+  fake: FakeFeed,
+  venues: [Venue],
+  symbol: Str,
+  waited: Duration,
+) -> (List<Script>, List<Fallback>) {
+  var answers = List<Script>(), on_backup = List<Fallback>()
+  for venue in venues {
+    main = fake.scripts[(venue.name, symbol)].after(waited)
+    backup = fake.backups.get((venue.name, symbol)).map(script => script.after(waited))
+    if not main.counts() and backup is some(spare) and spare.counts() {
+      answers.push(spare)
+      on_backup.push(Fallback {
+        venue: venue.name,
+        reason: if main.delay > 450ms { :timed_out } else { :stale(main.age) },
+      })
+    } else {
+      answers.push(main)
+    }
+  }
+
+  (answers, on_backup)
+}
+
+// The venues, their feed, and how long it takes to ask it about these symbols.
+fn scenario(samples: [Samples], symbols: [Symbol]) -> (List<Venue>, FakeFeed, Duration) {
+  var venues = venues_named(numbered_venues(samples.size))
+  var fake = FakeFeed { scripts: Map() }, slowest = 0s
+  for at, hosts in samples {
+    if hosts.backup is not none { venues[at].backup = "backup" }
+    for symbol in symbols {
+      main = hosts.main[Int(symbol)].script()
+      fake.scripts[(venues[at].name, symbol.name)] = main
+      slowest = max(slowest, main.delay)
+      backup = (hosts.backup else continue)[Int(symbol)].script()
+      fake.backups[(venues[at].name, symbol.name)] = backup
+      slowest = max(slowest, backup.delay)
+    }
+  }
+
+  (venues, fake, min(slowest, 450ms))
+}
+
+test "best_bid_offer chooses the same hosts as the model" (samples: List<Samples>) {
+  sim.set_max_delay(0ms)
+  (venues, fake, waited) = scenario(samples, [:acme])
+  started = Clock.now()
+  view = with Feed = fake { best_bid_offer("acme", venues, 1s, 450ms) }
+  expect Clock.now() == started + waited
+
+  (answers, on_backup) = model_choice(fake, venues, "acme", waited)
+  expect view == Nbbo { ..model_view(answers), on_backup }
+}
+
 test "agrees with a model that trades one share at a time" (
   positions: List<(Symbol, Held)>,
   samples: List<Samples>,
 ) {
-  venues = numbered_venues(samples.size)
-  var symbols = List<Symbol>(), scripts = Map<(Text, Text), Script>(), waited = 0s
+  sim.set_max_delay(0ms)
+  var symbols = List<Symbol>()
   for (symbol, _) in positions { symbols.push_unique(symbol) }
-  for symbol in symbols {
-    for at, venue in venues {
-      script = samples[at][Int(symbol)].script()
-      scripts[(venue, symbol.name)] = script
-      waited = max(waited, min(script.delay, 450ms))
-    }
-  }
+  (venues, fake, waited) = scenario(samples, symbols)
 
   started = Clock.now()
-  valuation = with Feed = FakeFeed { scripts } {
-    value(positions.map(((symbol, shares)) => (symbol.name, shares)), venues, 1s, 450ms)
-  }
+  listed = positions.map(((symbol, shares)) => Position { symbol: symbol.name, shares })
+  valuation = with Feed = fake { value_portfolio(listed, venues, 1s, 450ms) }
 
   expect valuation.as_of == started + waited and Clock.now() == valuation.as_of
   expect valuation.holdings.size == symbols.size
-  expect Feed.latest.calls.size == symbols.size * venues.size
+  expect Feed.latest.calls.size == fake.scripts.size + fake.backups.size
 
   var expected = Valuation { ..value([]), holdings: valuation.holdings }
   for at, symbol in symbols {
     shares = positions.sum(((held, count)) => if held == symbol { Int(count) } else { 0 })
-    answers = venues.map(venue => scripts[(venue, symbol.name)].after(waited))
-    view = model_view(answers)
+    (answers, on_backup) = model_choice(fake, venues, symbol.name, waited)
+    view = Nbbo { ..model_view(answers), on_backup }
     exit = model_exit(shares, answers)
     mark: i128? = if shares == 0 { 0 } else { exit.fills.first().map(best => best.price * shares) }
     expect valuation.holdings[at] == ValuedHolding { symbol: symbol.name, shares, view, mark, exit }
