@@ -42,6 +42,11 @@ pub fn venue(name: &str) -> Venue {
     Venue { name: name.into(), host: format!("{}.example", name.to_lowercase()), backup: None }
 }
 
+pub fn venue_with_backup(name: &str) -> Venue {
+    let main = venue(name);
+    Venue { backup: Some(format!("backup.{}", main.host)), ..main }
+}
+
 /// Makes a two-sided quote that's already `age` old. Each side is a price and a size.
 pub fn quote(bid: (i64, i64), offer: (i64, i64), age: Duration) -> FeedLatest {
     let level = |(price, size)| Some(Level { price, size });

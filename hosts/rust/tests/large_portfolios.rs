@@ -1,6 +1,6 @@
 //! Values the largest portfolios. These use the real clock, so the margins are wide.
 
-use desk::{quote, venue, SimulatedFeed};
+use desk::{quote, venue, venue_with_backup, SimulatedFeed};
 use nbbo::stet::{block_on, BoxError, Error, Micros};
 use nbbo::*;
 use std::future::pending;
@@ -105,6 +105,50 @@ fn twenty_thousand_requests_that_block_can_share_fewer_threads() {
     let valuation = alone(|| block_on(call)).unwrap();
     assert!(valuation.holdings.iter().all(|holding| holding.view.excluded.is_empty()));
     assert_eq!((valuation.total_mark, valuation.total_cash), (125_000, 125_000));
+}
+
+/// Every main host says "down", and every backup bids 100 for 10 shares.
+#[derive(Default)]
+struct MainsDown(AtomicUsize);
+
+impl Feed for MainsDown {
+    async fn latest(&self, _: String, host: String, _: String) -> Result<FeedLatest, BoxError> {
+        self.0.fetch_add(1, SeqCst);
+        if !host.starts_with("backup.") {
+            return Ok(FeedLatest::Unavailable("down".into()));
+        }
+        Ok(quote((100, 10), (101, 10), Duration::ZERO))
+    }
+}
+
+#[test]
+fn eight_venues_can_be_on_their_backups_for_1250_symbols_and_no_more() {
+    let venues: Vec<_> = (0..8).map(|number| venue_with_backup(&format!("V{number}"))).collect();
+    let (mut positions, feed) = (long_one_of_each(1_250), MainsDown::default());
+    let valuation =
+        alone(|| block_on(value_portfolio(&positions, &venues, MAX_AGE, TIMEOUT, &feed))).unwrap();
+    assert_eq!((valuation.total_mark, valuation.total_cash), (125_000, 125_000));
+    assert_eq!(feed.0.swap(0, SeqCst), 20_000);
+
+    let down =
+        |venue: &Venue| Fallback { venue: venue.name.clone(), reason: Reason::Unavailable("down".into()) };
+    let all_eight: Vec<_> = venues.iter().map(down).collect();
+    for holding in &valuation.holdings {
+        assert_eq!((&holding.view.on_backup, &holding.view.excluded), (&all_eight, &vec![]));
+    }
+
+    positions.push(Position { symbol: "NEW".into(), shares: 1 });
+    let result = block_on(value_portfolio(&positions, &venues, MAX_AGE, TIMEOUT, &feed));
+    let Err(Error::Failed(refusal)) = result else { panic!("it wasn't refused") };
+    assert_eq!(refusal, BadPortfolio::TooManyRequests { holdings: 1_251, venues: 16 });
+    assert_eq!(feed.0.load(SeqCst), 0);
+}
+
+#[test]
+fn ten_thousand_holdings_can_wait_for_both_of_a_venues_hosts() {
+    let feed = CountingFeed::default();
+    let valuation = value_despite_silence(&long_one_of_each(10_000), &[venue_with_backup("SILENT")], &feed);
+    assert_eq!((feed.0.load(SeqCst), valuation.unmarked.len()), (20_000, 10_000));
 }
 
 #[test]
