@@ -26,6 +26,7 @@
 - Venues are told apart by their exact names. Several may share a host. A backup may even be its venue's main host, which is then asked twice, and has one set of threads under `OnThreads`.
 - An empty list of venues gives an empty market, and isn't an error.
 - Every host is asked, and its timeout runs from then. An answer that's only seen after that timeout counts as timed out, even if the thread was held up by another feed.
+- Under `OnThreads`, the limit on threads is for each venue at each host that it's given.
 - Under `OnThreads`, requests that wait for a thread go oldest first, except that the newest goes next after a caller has given up. One that's still waiting at its timeout is listed as timed out, and is never made.
 - A position of 0 shares makes a holding like any other.
 - A portfolio with several faults is refused for the first of these: what `best_bid_offer` refuses, the first position that's too large, and too many requests. A position that's too large is refused even if another cancels it.

@@ -16,11 +16,14 @@ use stet_nbbo::stet::{block_on, BoxError};
 /// Those threads are outside your executor, so the feed can't rely on an async runtime's context.
 pub struct OnThreads<F> {
     feed: Arc<F>,
-    max_threads_per_venue: usize,
-    lanes: Mutex<HashMap<String, Arc<Mutex<Lane>>>>,
+    max_threads_per_host: usize,
+    lanes: Mutex<HashMap<Route, Arc<Mutex<Lane>>>>,
 }
 
-/// One venue's threads, and the requests that are waiting for them. A thread only ends if there are none.
+/// A venue and one of its hosts. If the two hosts shared threads, one that hung would cost the venue both.
+type Route = (String, String);
+
+/// One route's threads, and the requests that are waiting for them. A thread only ends if there are none.
 #[derive(Default)]
 struct Lane {
     threads: usize,
@@ -39,27 +42,28 @@ struct Job {
 }
 
 impl<F> OnThreads<F> {
-    /// A blocked thread can't be stopped, so a venue that hangs would keep another on every call. Once a
-    /// venue has `max_threads_per_venue`, its requests wait for one, which counts toward their timeout. Allow
+    /// A blocked thread can't be stopped, so a host that hangs would keep another on every call. Once a venue
+    /// has `max_threads_per_host` at one of its hosts, its requests there wait for one, which counts toward
+    /// their timeout. Its other host has as many again, and so does each venue that shares the host. Allow
     /// one for each symbol that you ask about at once, and keep the same `OnThreads` from call to call.
     ///
     /// A process that runs out of room for stacks may abort. On a stock Linux, keep the waiting requests plus
-    /// twice the threads, over all venues, under about 30,000. README.md has figures for a large portfolio.
+    /// twice the threads, over all hosts, under about 30,000. README.md has figures for a large portfolio.
     ///
     /// # Panics
-    /// If `max_threads_per_venue` is 0, since no venue could ever be asked.
-    pub fn new(feed: F, max_threads_per_venue: usize) -> Self {
-        assert!(max_threads_per_venue > 0, "each venue needs at least one thread");
-        Self { feed: Arc::new(feed), max_threads_per_venue, lanes: Mutex::default() }
+    /// If `max_threads_per_host` is 0, since no venue could ever be asked.
+    pub fn new(feed: F, max_threads_per_host: usize) -> Self {
+        assert!(max_threads_per_host > 0, "each venue needs at least one thread");
+        Self { feed: Arc::new(feed), max_threads_per_host, lanes: Mutex::default() }
     }
 }
 
 impl<F: Feed + Send + Sync + 'static> OnThreads<F> {
-    /// Queues a job, and starts a thread for it if its venue may have another.
+    /// Queues a job, and starts a thread for it if its route may have another.
     fn submit(&self, venue: String, job: Arc<Job>) -> io::Result<Ticket> {
-        let lane = self.lanes.lock().unwrap().entry(venue.clone()).or_default().clone();
+        let lane = self.lanes.lock().unwrap().entry((venue.clone(), job.host.clone())).or_default().clone();
         let mut locked = lane.lock().unwrap();
-        if locked.threads < self.max_threads_per_venue {
+        if locked.threads < self.max_threads_per_host {
             let (feed, lane) = (self.feed.clone(), lane.clone());
             thread::Builder::new().spawn(move || serve(&*feed, &venue, &lane))?;
             locked.threads += 1;
@@ -100,7 +104,7 @@ impl Drop for Ticket {
     }
 }
 
-/// Runs a venue's requests on this thread, until none is waiting.
+/// Runs a lane's requests on this thread, until none is waiting.
 fn serve(feed: &impl Feed, venue: &str, lane: &Mutex<Lane>) {
     let feed = Contained(feed);
     while let Some(job) = next_job(lane) {
@@ -114,7 +118,7 @@ fn serve(feed: &impl Feed, venue: &str, lane: &Mutex<Lane>) {
 /// If there's no job, this stops counting the thread under the same lock, so that no job is left unserved.
 fn next_job(lane: &Mutex<Lane>) -> Option<Arc<Job>> {
     let mut lane = lane.lock().unwrap();
-    // When a venue can't keep up, its oldest requests are about to time out. Taking only those would
+    // When a host can't keep up, its oldest requests are about to time out. Taking only those would
     // answer none in time.
     let job = if mem::take(&mut lane.is_behind) { lane.waiting.pop_last() } else { lane.waiting.pop_first() };
     if job.is_none() {

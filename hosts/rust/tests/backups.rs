@@ -4,6 +4,9 @@ use desk::{quote, venue, venue_with_backup};
 use nbbo::stet::{block_on, BoxError, Micros};
 use nbbo::*;
 use std::future::pending;
+use std::sync::atomic::{AtomicUsize, Ordering::SeqCst};
+use std::sync::{Arc, RwLock};
+use std::thread;
 use std::time::Duration;
 
 const MAX_AGE: Micros = Micros::from_secs(600);
@@ -82,4 +85,61 @@ fn a_portfolio_falls_back_for_just_the_symbols_in_trouble() {
         assert_eq!((holding.mark, holding.exit.cash), (Some(51_000), 50_160));
         assert_eq!(holding.view.on_backup, [Fallback { venue: "B".into(), reason }]);
     }
+}
+
+#[derive(Default)]
+struct Gate {
+    lock: RwLock<()>,
+    arrivals: AtomicUsize,
+}
+
+/// Answers as `TroubledFeed` does, except that one host blocks while the test holds the gate's lock.
+struct HangsAt(&'static str, Arc<Gate>);
+
+impl Feed for HangsAt {
+    async fn latest(&self, venue: String, host: String, symbol: String) -> Result<FeedLatest, BoxError> {
+        if host == self.0 {
+            self.1.arrivals.fetch_add(1, SeqCst);
+            drop(self.1.lock.read());
+        }
+        TroubledFeed.latest(venue, host, symbol).await
+    }
+}
+
+/// Three callers share one thread for each host. Each calls twice, so it finds the hung host's thread taken.
+fn check_while_hung(host: &'static str, bid: Option<Best>, on_backup: &[Fallback]) {
+    let gate = Arc::<Gate>::default();
+    let (feed, _closed) = (OnThreads::new(HangsAt(host, gate.clone()), 1), gate.lock.write().unwrap());
+    thread::scope(|scope| {
+        for _ in 0..3 {
+            scope.spawn(|| {
+                for _ in 0..2 {
+                    let view =
+                        block_on(best_bid_offer("ACME", &usual_venues(), MAX_AGE, TIMEOUT, &feed)).unwrap();
+                    assert_eq!((&view.bid, &view.on_backup[..], view.excluded), (&bid, on_backup, vec![]));
+                }
+            });
+        }
+    });
+    assert_eq!(gate.arrivals.load(SeqCst), 1);
+}
+
+#[test]
+fn a_main_host_that_hangs_does_not_take_its_backups_threads() {
+    let timed_out = Fallback { venue: "B".into(), reason: Reason::TimedOut };
+    check_while_hung("b.example", best(102, 80, &["B"]), &[timed_out]);
+}
+
+#[test]
+fn a_backup_that_hangs_does_not_take_its_main_hosts_threads() {
+    check_while_hung("backup.b.example", best(101, 100, &["B"]), &[]);
+}
+
+#[test]
+fn a_thread_for_each_holding_is_enough_when_the_main_host_hangs_for_all_of_them() {
+    let gate = Arc::<Gate>::default();
+    let (feed, _closed) = (OnThreads::new(HangsAt("b.example", gate.clone()), 3), gate.lock.write().unwrap());
+    let positions = ["ACME", "BOLT", "CORK"].map(|symbol| Position { symbol: symbol.into(), shares: 500 });
+    let valuation = block_on(value_portfolio(&positions, &usual_venues(), MAX_AGE, TIMEOUT, &feed)).unwrap();
+    assert_eq!((valuation.total_mark, valuation.total_cash), (3 * 51_000, 3 * 50_160));
 }
