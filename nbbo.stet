@@ -2,6 +2,8 @@
 
 must only panic explicitly
 
+part src/proofs/requests
+
 import tasks
 import ./src/consolidation { Nbbo, Reply, consolidate }
 import ./src/feed { Feed, Venue }
@@ -193,11 +195,12 @@ export fn value_portfolio(
 fn ask_about_each(holdings: [Holding], venues: [Venue], timeout: Duration) -> List<List<Reply>> {
   proved require timeout > 0s and holdings.size * venues.size <= max_requests
   claim result.size == holdings.size
-  claim Feed.latest.calls.size == holdings.size * host_count(venues)
+  claim if succeeds { Feed.latest.calls.size == holdings.size * host_count(venues) }
   claim every at, replies in result { are_answers_of(replies, venues, holdings[at].symbol) }
 
   width = venues.size
   requests = List.filled_by(holdings.size * width, at => (at / width, at % width))
+  proof hosts_in_rows(requests, holdings.size, venues)
   replies =
     tasks.map(requests, ((row, column)) => ask(venues[column], holdings[row].symbol, timeout))
   prove every at, reply in replies { reply.venue == venues[requests[at].1].name }
@@ -232,7 +235,7 @@ fn find_fault(venues: [Venue], max_age: Duration, timeout: Duration) -> BadReque
 fn ask(venue: Venue, symbol: Str, timeout: Duration) -> Reply {
   proved require timeout > 0s
   claim result.venue == venue.name
-  claim Feed.latest.calls.size == if venue.backup is none { 1 } else { 2 }
+  claim Feed.latest.calls.size == hosts_at(venue)
   claim before ask_host(name, _, asked_for, time_allowed) {
     name == venue.name and asked_for == symbol and time_allowed == timeout
   }
@@ -295,9 +298,11 @@ fn ask_host(venue: Str, host: Str, symbol: Str, timeout: Duration) -> Answer {
 // The runtime counts in whole milliseconds, and no further than 557 years.
 spec fn deadline_in_ms(timeout: Duration) -> Int { min(timeout.micros().ceil_div(1000), 1 << 44) }
 
-spec fn host_count(venues: [Venue]) -> Int {
-  venues.sum(venue => if venue.backup is none { 1 } else { 2 })
+spec fn hosts_at(venue: Venue) -> Int {
+  if venue.backup is none { 1 } else { 2 }
 }
+
+spec fn host_count(venues: [Venue]) -> Int { venues.sum(venue => hosts_at(venue)) }
 
 spec fn are_answers_of(replies: [Reply], venues: [Venue], symbol: Str) -> Bool {
   replies.size == venues.size and every at, reply in replies {

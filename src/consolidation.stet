@@ -1,5 +1,7 @@
 // Turns the venues' answers into one view of the market.
 
+part proofs/consolidation
+
 import ./book { Best, Entry, Market, Side }
 import ./feed { Quote }
 import ./screening { Answer, Reason, fresh_quote }
@@ -56,10 +58,13 @@ pub spec fn fresh_entries(replies: [Reply], side: Side, now: Moment, max_age: Du
   replies.filter_map(reply => fresh_entry(reply, side, now, max_age))
 }
 
+spec fn is_named(venue: Str, on_backup: [Fallback]) -> Bool {
+  any fallback in on_backup { fallback.venue == venue }
+}
+
 // The venue's quote, from the host that the view names for it.
 pub spec fn credited_quote(reply: Reply, view: Nbbo) -> Quote? {
-  is_listed = any fallback in view.on_backup { fallback.venue == reply.venue }
-  answer = if is_listed { try reply.backup } else { reply.main }
+  answer = if is_named(reply.venue, view.on_backup) { try reply.backup } else { reply.main }
   if answer is :quote(quote) { quote } else { none }
 }
 
@@ -131,6 +136,11 @@ pub fn consolidate(replies: [Reply], now: Moment, max_age: Duration) -> Nbbo {
       and screening.is_true_reason(fallback.reason, rescued[at].main, now, max_age)
   }
 
+  // A venue is listed as on its backup exactly when its quote came from there.
+  claim every reply in replies {
+    is_named(reply.venue, result.on_backup) == is_on_backup(reply, now, max_age)
+  }
+
   // Whatever counts as fresh, the desk is never sent to a price that no venue has quoted lately,
   // or told the wrong host for it.
   claim if result.bid is some(best) { is_tradable(best, :bid, replies, result, max_age) }
@@ -141,6 +151,14 @@ pub fn consolidate(replies: [Reply], now: Moment, max_age: Duration) -> Nbbo {
     if reply.main is :quote(quote)
         and (now.micros() - quote.unix_micros).abs() <= max_age.micros() {
       is_honored(reply.venue, quote, result)
+    }
+  }
+
+  // Nor is one whose backup has a recent quote, whatever its main host answered.
+  claim every reply in replies {
+    if reply.backup is some(:quote(quote))
+        and (now.micros() - quote.unix_micros).abs() <= max_age.micros() {
+      every exclusion in result.excluded { exclusion.venue != reply.venue }
     }
   }
 
@@ -161,6 +179,16 @@ pub fn consolidate(replies: [Reply], now: Moment, max_age: Duration) -> Nbbo {
 
     invariant every entry in offers {
       any i in 0..at { replies[i].venue == entry.venue }
+    }
+
+    invariant every fallback in on_backup {
+      any i in 0..at {
+        replies[i].venue == fallback.venue and is_on_backup(replies[i], now, max_age)
+      }
+    }
+
+    invariant every i in 0..at {
+      if is_on_backup(replies[i], now, max_age) { is_named(replies[i].venue, on_backup) }
     }
 
     venue = reply.venue
@@ -189,7 +217,20 @@ pub fn consolidate(replies: [Reply], now: Moment, max_age: Duration) -> Nbbo {
   prove every entry in offers { entry.size > 0 }
   bid = book.find_best(:bid, bids)
   offer = book.find_best(:offer, offers)
-  Nbbo { bid, offer, market: book.classify(bid, offer), excluded, on_backup, as_of: now }
+  view = Nbbo { bid, offer, market: book.classify(bid, offer), excluded, on_backup, as_of: now }
+  prove every reply in replies {
+    is_named(reply.venue, view.on_backup) == is_on_backup(reply, now, max_age)
+  }
+
+  if view.bid is some(best) {
+    proof best_is_tradable(best, :bid, replies, view, max_age)
+  }
+
+  if view.offer is some(best) {
+    proof best_is_tradable(best, :offer, replies, view, max_age)
+  }
+
+  view
 }
 
 // Every fresh quote on one side, and not just the best, in the venues' order.
