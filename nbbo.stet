@@ -212,6 +212,7 @@ fn ask_about_each(holdings: [Holding], venues: [Venue], timeout: Duration) -> Li
     }
   }
 
+  // Reading the replies back row by row finds each one's own request.
   prove every row in 0..holdings.size {
     every column in 0..width {
       row * width + column < requests.size and requests[row * width + column] == (row, column)

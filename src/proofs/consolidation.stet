@@ -12,6 +12,7 @@ proof fn best_is_tradable(best: Best, side: Side, replies: [Reply], view: Nbbo, 
 
   claim is_tradable(best, side, replies, view, max_age)
 
+  // The quote that counts is the one at the host that the view names.
   prove every reply in replies {
     if counted_quote(reply, view.as_of, max_age) is some(quote) {
       credited_quote(reply, view) == quote

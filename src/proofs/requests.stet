@@ -13,9 +13,5 @@ proof fn hosts_in_rows(requests: [(Int, Int)], rows: Int, venues: [Venue]) {
     start = (rows - 1) * venues.size
     hosts_in_rows(requests[..start], rows - 1, venues)
     prove every column in 0..venues.size { requests[start + column].1 == column }
-    prove requests[start..].map(request => venues[request.1]) == venues
-    prove requests[start..].sum(request => hosts_at(venues[request.1])) == host_count(venues)
-    prove requests == requests[..start] + requests[start..]
-    sum_join(requests[..start], requests[start..], request => hosts_at(venues[request.1]))
   }
 }
