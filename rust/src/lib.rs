@@ -25,7 +25,9 @@ pub use stet_nbbo::{Feed, FeedLatest, Level, Quote, Venue};
 /// `max_age` is the staleness limit, and `timeout` is how long each feed has to answer. Ages are
 /// measured when the waiting is over, so keep the timeout well below the limit.
 ///
-/// If `feed` returns an error or panics, just that venue is left out, as [`Reason::Unavailable`]. If it
+/// A venue's backup is asked at the same time, and is used if its main host's answer doesn't count.
+///
+/// If `feed` returns an error or panics, just that host is passed over, as [`Reason::Unavailable`]. If it
 /// may block its thread, wrap it in [`OnThreads`].
 pub async fn best_bid_offer(
     symbol: &str,
