@@ -179,6 +179,7 @@ export fn value_portfolio(
 
   holdings = netting.net(positions)
   hosts = venues.size + venues.count(venue => venue.backup is not none)
+  prove hosts == host_count(venues)  // Without this, the limit's proof needs a long search.
   if i128(holdings.size) * hosts > max_requests { fail :too_many_requests(holdings.size, hosts) }
 
   replies = ask_about_each(holdings, venues, timeout)
@@ -200,7 +201,6 @@ fn ask_about_each(holdings: [Holding], venues: [Venue], timeout: Duration) -> Li
 
   width = venues.size
   requests = List.filled_by(holdings.size * width, at => (at / width, at % width))
-  proof hosts_in_rows(requests, holdings.size, venues)
   replies =
     tasks.map(requests, ((row, column)) => ask(venues[column], holdings[row].symbol, timeout))
   prove every at, reply in replies { reply.venue == venues[requests[at].1].name }
@@ -218,6 +218,10 @@ fn ask_about_each(holdings: [Holding], venues: [Venue], timeout: Duration) -> Li
       row * width + column < requests.size and requests[row * width + column] == (row, column)
     }
   }
+
+  // Each of `requests` has asked its venue's hosts, and the lemma adds those up.
+  prove Feed.latest.calls.size == requests.sum(request => hosts_at(venues[request.1]))
+  proof hosts_in_rows(requests, holdings.size, venues)
 
   List.filled_by(
     holdings.size,
