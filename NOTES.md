@@ -1,7 +1,7 @@
 # Notes
 
 ## Open questions
-- **Should a call wait for a backup that it turns out not to need?** It does now, since ages are measured after the last feed has answered, and a main quote that's fresh when it arrives may be stale by then. So while a backup is silent, every call takes the whole timeout, even if every main host answers at once. As with any silent venue, that loses the quotes that had less than the timeout to spare, which may include that venue's own main quote. Giving up on such backups would avoid it, but you decided that the wait never ends early.
+None.
 
 ## Rules that must always hold
 1. A quote that's older than my limit never sets a price, adds to a size or puts its venue at the best price.
@@ -9,7 +9,7 @@
 3. The size at a best price is the sum of the fresh sizes at that price, with no venue counted twice, and the venues named are the ones that quote it.
 4. The market is marked locked exactly when the best bid equals the best offer, and crossed exactly when the bid is higher.
 5. Every venue that's left out is listed with the reason, and no other venue is. One with a backup is only left out if neither host's answer counts, and then it's listed once, with the main host's reason.
-6. A venue that's silent, down or sending nonsense costs me only that venue, and no more time than my timeout. But rule 1 comes first, so a quote that passes my limit while such a venue is awaited is left out too. That only happens to a quote that had less time to spare than the wait took. A feed that may block its thread needs `OnThreads` for this rule to hold, with a thread for each request that a venue has under way at one host. For a portfolio, that's one for each holding. There a venue that fails for one symbol is left out of that symbol alone, though waiting for it ages every quote. A venue with a backup still costs one timeout at most, and trouble at one of its hosts doesn't cost me the other.
+6. A venue that's silent, down or sending nonsense costs me only that venue, and no more time than my timeout. But rule 1 comes first, so a quote that passes my limit while such a venue is awaited is left out too. That only happens to a quote that had less time to spare than the wait took. A feed that may block its thread needs `OnThreads` for this rule to hold, with a thread for each request that a venue has under way at one host. For a portfolio, that's one for each holding. There a venue that fails for one symbol is left out of that symbol alone, though waiting for it ages every quote. A venue with a backup still costs one timeout at most, and trouble at one of its hosts doesn't cost me the other. But a backup is awaited even if it isn't needed, so a silent one can age out a quote in the same way, whether that's another venue's or its own main host's.
 7. An exit uses no quoted share twice, passes over no better fresh price, and leaves shares uncovered only when that side's fresh quotes are used up. Filled plus uncovered is exactly my holding's size.
 8. Rules 1 to 6, 10 and 11 hold for every symbol of a portfolio, at the result's one time. No mark or fill comes from a quote that's stale then, or from another symbol's.
 9. Every figure in a valuation is exact, and a holding that's missing from the sum of marks is always listed.
@@ -38,6 +38,7 @@ The owner has decided these, which were open questions:
 - The caller passes the timeout. It has to be shorter than the staleness limit, or waiting for one silent venue would make every other venue's quote stale.
 - The timeout is compared with the limit before it's rounded. So 100 us with a 900 us limit is accepted, and then one silent venue makes every other stale.
 - The wait never ends early to save an aging quote. With a 1 s limit and a 250 ms timeout, a quote that's 800 ms old is lost whenever another venue is silent.
+- A call waits for a backup even if it turns out not to need it. So while a backup is silent, every call takes the whole timeout, even if every main host answers at once.
 - A quote that's dated in the future counts if it's ahead by no more than the staleness limit. Beyond that its venue is left out, but only until our clock catches up. So with a 1 s limit, a venue that's 0.95 s fast can set the price with a quote that's really 1.9 s old, and a frozen quote that's dated further ahead counts for 2 s when its time comes.
 - A sane price is from 1 to 10^12 ticks.
 - A price or size of 0 is nonsense, and not an empty side, so the quote's good side is lost too. A feed has to send no side in its place.
