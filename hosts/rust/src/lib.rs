@@ -1,8 +1,10 @@
 //! Simulated quote feeds for the demo and the tests. A real `Feed` would connect to each host.
 
-use nbbo::{stet::BoxError, Feed, FeedLatest, Level, Quote, Venue};
+use nbbo::stet::{block_on, BoxError};
+use nbbo::{Feed, FeedLatest, Level, Quote, Venue};
 use std::collections::BTreeMap;
-use std::future::poll_fn;
+use std::future::{poll_fn, Future};
+use std::pin::Pin;
 use std::task::Poll;
 use std::thread;
 use std::time::{Duration, Instant, SystemTime, UNIX_EPOCH};
@@ -53,6 +55,13 @@ pub fn quote(bid: (i64, i64), offer: (i64, i64), age: Duration) -> FeedLatest {
     let since_epoch = (SystemTime::now() - age).duration_since(UNIX_EPOCH).expect("it's after 1970");
     let unix_micros = since_epoch.as_micros().try_into().expect("the time fits in 64 bits");
     FeedLatest::Quote(Quote { bid: level(bid), offer: level(offer), unix_micros })
+}
+
+/// Starts a call, and leaves it waiting.
+pub fn start<T>(call: impl Future<Output = T>) -> Pin<Box<impl Future<Output = T>>> {
+    let mut call = Box::pin(call);
+    assert!(block_on(poll_fn(|context| Poll::Ready(call.as_mut().poll(context)))).is_pending());
+    call
 }
 
 /// Waits without blocking. It stands in for an async runtime's timer, to avoid a dependency.

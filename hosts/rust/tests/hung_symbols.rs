@@ -1,15 +1,18 @@
 //! Tests symbols that hang under `OnThreads`, and are asked for again and again.
 
-use desk::{quote, venue};
+use desk::{quote, start, venue};
 use nbbo::stet::{block_on, BoxError, Micros};
 use nbbo::*;
+use std::collections::HashMap;
+use std::future::Future;
 use std::sync::atomic::{AtomicUsize, Ordering::SeqCst};
-use std::sync::Arc;
+use std::sync::{Arc, Condvar, Mutex};
 use std::thread;
 use std::time::{Duration, Instant};
 
 const MAX_AGE: Micros = Micros::from_secs(2);
 const TIMEOUT: Micros = Micros::from_millis(250);
+const PATIENCE: Duration = Duration::from_secs(20);
 
 fn bidding_100() -> Result<FeedLatest, BoxError> {
     Ok(quote((100, 10), (101, 10), Duration::ZERO))
@@ -75,4 +78,190 @@ fn after_two_requests_hang_their_symbol_is_not_asked_for_until_they_end() {
     assert_eq!(asked.load(SeqCst), 2);
     assert_eq!(left_out_of_s0(&feed), []);
     assert_eq!(asked.load(SeqCst), 3);
+}
+
+/// A host of venue A, and a symbol.
+type Target = (&'static str, &'static str);
+
+#[derive(Default)]
+struct Counts {
+    asked: usize,
+    ended: usize,
+}
+
+/// Answers for FINE at once. Any other request blocks until the test ends it, oldest first for each target.
+#[derive(Clone, Default)]
+struct Stalls(Arc<(Mutex<HashMap<[String; 2], Counts>>, Condvar)>);
+
+impl Feed for Stalls {
+    async fn latest(&self, _: String, host: String, symbol: String) -> Result<FeedLatest, BoxError> {
+        if symbol != "FINE" {
+            let ((counts, changed), target) = (&*self.0, [host, symbol]);
+            let mut counts = counts.lock().unwrap();
+            let own = counts.entry(target.clone()).or_default();
+            own.asked += 1;
+            let number = own.asked;
+            drop(changed.wait_while(counts, |counts| counts[&target].ended < number));
+        }
+        bidding_100()
+    }
+}
+
+impl Stalls {
+    fn with_counts<T>(&self, (host, symbol): Target, code: impl FnOnce(&mut Counts) -> T) -> T {
+        code(self.0 .0.lock().unwrap().entry([host.into(), symbol.into()]).or_default())
+    }
+
+    fn end(&self, target: Target, requests: usize) {
+        self.with_counts(target, |counts| counts.ended += requests);
+        self.0 .1.notify_all();
+    }
+
+    /// How many requests for the target are blocked, once that's at least `expected` or it never will be.
+    fn blocked(&self, target: Target, expected: usize) -> usize {
+        let started = Instant::now();
+        loop {
+            let blocked = self.with_counts(target, |counts| counts.asked - counts.ended);
+            if blocked >= expected || started.elapsed() > PATIENCE {
+                return blocked;
+            }
+            thread::yield_now();
+        }
+    }
+}
+
+/// Returns who's left out. Its timeout is so long that a caller gives up by dropping it.
+fn ask(feed: &OnThreads<Stalls>, (host, symbol): Target) -> impl Future<Output = Vec<Exclusion>> + '_ {
+    let venues = [Venue { name: "A".into(), host: host.into(), backup: None }];
+    let (max_age, timeout) = (Micros::from_secs(600), PATIENCE.into());
+    async move { best_bid_offer(symbol, &venues, max_age, timeout, feed).await.unwrap().excluded }
+}
+
+/// The requests for one target, by the ticket's rule.
+#[derive(Clone, Copy, Default)]
+struct Model {
+    /// Blocked, though their callers gave up.
+    abandoned: usize,
+    /// Blocked, with their callers still waiting.
+    awaited: usize,
+    not_yet_made: usize,
+}
+
+/// Takes random steps with the threads that README.md advises, and compares each with the model.
+fn check_steps(calls_at_once: usize, seed: u64) {
+    const TARGETS: [Target; 4] = [("main", "X"), ("main", "Y"), ("backup", "X"), ("backup", "Y")];
+    let stalls = Stalls::default();
+    let feed = OnThreads::new(stalls.clone(), 2 * (calls_at_once + 1) + 2); // For X and Y, and for FINE.
+    let (mut models, mut calls) = ([Model::default(); 4], TARGETS.map(|_| Vec::new()));
+
+    let mut state = seed;
+    let mut draw = |below: usize| {
+        state = state.wrapping_mul(6_364_136_223_846_793_005).wrapping_add(1_442_695_040_888_963_407);
+        (state >> 33) as usize % below
+    };
+    for step in 0..200 {
+        let place = format!("at step {step} of seed {seed}, with {calls_at_once} calls at once");
+        let at = draw(TARGETS.len());
+        let (target, model, calls) = (TARGETS[at], &mut models[at], &mut calls[at]);
+        match draw(6) {
+            0..=3 if calls.len() < calls_at_once => {
+                calls.push(start(ask(&feed, target)));
+                model.not_yet_made += 1;
+            }
+            2..=4 => {
+                calls.clear();
+                *model = Model { abandoned: model.abandoned + model.awaited, ..Model::default() };
+            }
+            _ if model.abandoned > 0 => {
+                stalls.end(target, 1);
+                model.abandoned -= 1;
+            }
+            _ => {
+                stalls.end(target, model.awaited);
+                model.awaited = 0;
+                calls.drain(..).for_each(|call| assert_eq!(block_on(call), [], "{place}"));
+            }
+        }
+        if model.abandoned < 2 {
+            model.awaited += std::mem::take(&mut model.not_yet_made);
+        }
+
+        // Whatever has hung so far, a healthy symbol at the same host still counts.
+        assert_eq!(block_on(ask(&feed, (target.0, "FINE"))), [], "{place}");
+        for (target, model) in TARGETS.into_iter().zip(models) {
+            let expected = model.abandoned + model.awaited;
+            assert_eq!(stalls.blocked(target, expected), expected, "{target:?} {place}");
+        }
+    }
+    for (target, model) in TARGETS.into_iter().zip(models) {
+        stalls.end(target, model.abandoned + model.awaited);
+    }
+}
+
+#[test]
+fn with_the_advised_threads_a_symbol_that_hangs_costs_only_itself_at_that_host() {
+    thread::scope(|scope| {
+        for calls_at_once in 1..=3 {
+            scope.spawn(move || (0..10).for_each(|seed| check_steps(calls_at_once, seed)));
+        }
+    });
+}
+
+const HUNG: Target = ("main", "HUNG");
+
+/// Starts this many calls for the target, and waits until they're all blocked.
+fn block<'a>(
+    count: usize,
+    target: Target,
+    stalls: &Stalls,
+    feed: &'a OnThreads<Stalls>,
+) -> Vec<impl Future + 'a> {
+    let calls = (0..count).map(|_| start(ask(feed, target))).collect();
+    assert_eq!(stalls.blocked(target, count), count);
+    calls
+}
+
+#[test]
+fn a_request_that_was_already_waiting_for_a_thread_lets_other_symbols_by() {
+    let (stalls, slow) = (Stalls::default(), ("main", "SLOW"));
+    let feed = OnThreads::new(stalls.clone(), 3);
+    let (hung, _slow) = (block(2, HUNG, &stalls, &feed), block(1, slow, &stalls, &feed));
+    let [early, fine, late] = [HUNG, ("main", "FINE"), HUNG].map(|target| start(ask(&feed, target)));
+
+    drop(hung);
+    stalls.end(slow, 1);
+    assert_eq!(block_on(fine), []);
+    assert_eq!(stalls.blocked(HUNG, 2), 2);
+
+    stalls.end(HUNG, 4);
+    assert_eq!([block_on(early), block_on(late)], [[], []]);
+}
+
+#[test]
+fn giving_up_on_a_hung_symbol_costs_no_other_request_its_turn() {
+    let (stalls, targets) = (Stalls::default(), ["1", "2", "3"].map(|symbol| ("main", symbol)));
+    let feed = OnThreads::new(stalls.clone(), 3);
+    drop(block(2, HUNG, &stalls, &feed));
+    let _first = block(1, targets[0], &stalls, &feed);
+    let _others = [targets[1], targets[2]].map(|target| start(ask(&feed, target)));
+
+    drop(start(ask(&feed, HUNG)));
+    stalls.end(targets[0], 1);
+    assert_eq!([stalls.blocked(targets[1], 1), stalls.blocked(targets[2], 0)], [1, 0]);
+}
+
+#[test]
+fn the_limit_on_threads_holds_when_a_symbol_may_be_asked_for_again() {
+    let stalls = Stalls::default();
+    let feed = OnThreads::new(stalls.clone(), 4);
+    drop(block(2, HUNG, &stalls, &feed));
+    let calls = [HUNG; 6].map(|target| start(ask(&feed, target)));
+
+    stalls.end(HUNG, 1);
+    assert_eq!(stalls.blocked(HUNG, 4), 4);
+    thread::sleep(Duration::from_millis(100));
+    assert_eq!(stalls.blocked(HUNG, 4), 4);
+
+    stalls.end(HUNG, 7);
+    calls.into_iter().for_each(|call| assert_eq!(block_on(call), []));
 }

@@ -1,10 +1,10 @@
 //! Tests feeds that block, when they're run through `OnThreads`.
 
-use desk::{quote, venue, SimulatedFeed};
+use desk::{quote, start, venue, SimulatedFeed};
 use nbbo::stet::{block_on, BoxError, Micros};
 use nbbo::*;
 use std::future::{pending, poll_fn, Future};
-use std::pin::{pin, Pin};
+use std::pin::pin;
 use std::sync::atomic::{AtomicUsize, Ordering::SeqCst};
 use std::sync::{mpsc, Arc, Mutex, RwLock};
 use std::task::Poll;
@@ -86,13 +86,6 @@ fn a_venue_that_hangs_keeps_only_so_many_threads_and_counts_again_when_it_recove
     drop(closed);
     assert_eq!(reasons(&view_of(&["B", "A"], LONG, &feed)), []);
     assert_eq!(gate.arrivals.lock().unwrap().len(), 3);
-}
-
-/// Starts a call, and leaves it waiting.
-fn start<T>(call: impl Future<Output = T>) -> Pin<Box<impl Future<Output = T>>> {
-    let mut call = Box::pin(call);
-    assert!(block_on(poll_fn(|context| Poll::Ready(call.as_mut().poll(context)))).is_pending());
-    call
 }
 
 #[test]
