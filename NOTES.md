@@ -9,12 +9,13 @@ None.
 3. The size at a best price is the sum of the fresh sizes at that price, with no venue counted twice, and the venues named are the ones that quote it.
 4. The market is marked locked exactly when the best bid equals the best offer, and crossed exactly when the bid is higher.
 5. Every venue that's left out is listed with the reason, and no other venue is. One with a backup is only left out if neither host's answer counts, and then it's listed once, with the main host's reason.
-6. A venue that's silent, down or sending nonsense costs me only that venue, and no more time than my timeout. But rule 1 comes first, so a quote that passes my limit while such a venue is awaited is left out too. That only happens to a quote that had less time to spare than the wait took. A feed that may block its thread needs `OnThreads` for this rule to hold, with a thread for each request that a venue has under way at one host. For a portfolio, that's one for each holding. There a venue that fails for one symbol is left out of that symbol alone, though waiting for it ages every quote. A venue with a backup still costs one timeout at most, and trouble at one of its hosts doesn't cost me the other. But a backup is awaited even if it isn't needed, so a silent one can age out a quote in the same way, whether that's another venue's or its own main host's.
+6. A venue that's silent, down or sending nonsense costs me only that venue, and no more time than my timeout. But rule 1 comes first, so a quote that passes my limit while such a venue is awaited is left out too. That only happens to a quote that had less time to spare than the wait took. A feed that may block its thread needs `OnThreads` for this rule to hold, with the threads that README.md advises. In a portfolio, a venue that fails for one symbol is left out of that symbol alone, though waiting for it ages every quote. A venue with a backup still costs one timeout at most, and trouble at one of its hosts doesn't cost me the other. But a backup is awaited even if it isn't needed, so a silent one can age out a quote in the same way, whether that's another venue's or its own main host's.
 7. An exit uses no quoted share twice, passes over no better fresh price, and leaves shares uncovered only when that side's fresh quotes are used up. Filled plus uncovered is exactly my holding's size.
 8. Rules 1 to 6, 10 and 11 hold for every symbol of a portfolio, at the result's one time. No mark or fill comes from a quote that's stale then, or from another symbol's.
 9. Every figure in a valuation is exact, and a holding that's missing from the sum of marks is always listed.
 10. A venue's prices and sizes for a symbol all come from one quote, and that's the main host's whenever it counts.
 11. A venue is listed as on its backup exactly when its quote came from there.
+12. With the threads that README.md advises, a symbol that hangs costs me only that symbol at that host, however often I ask.
 
 ## Other rules
 - A timeout is rounded up to a whole millisecond.
@@ -28,6 +29,7 @@ None.
 - Every host is asked, and its timeout runs from then. An answer that's only seen after that timeout counts as timed out, even if the thread was held up by another feed.
 - Under `OnThreads`, the limit on threads is for each venue at each host that it's given.
 - Under `OnThreads`, requests that wait for a thread go oldest first, except that the newest goes next after a caller has given up. One that's still waiting at its timeout is listed as timed out, and is never made.
+- A request that's held back because its symbol hangs keeps its place in that order, and giving up on it changes no other request's turn. The rule also holds back a request that was already waiting for a thread when its symbol hung.
 - A position of 0 shares makes a holding like any other.
 - A portfolio with several faults is refused for the first of these: what `best_bid_offer` refuses, the first position that's too large, and too many requests. A position that's too large is refused even if another cancels it.
 - A portfolio with no venues makes no requests, so it may have any number of holdings. Each has an empty market.
@@ -45,4 +47,4 @@ The owner has decided these, which were open questions:
 - A venue whose own bid is at or above its own offer still counts, so it can set both best prices, and the market shows as locked or crossed.
 - Requests run on the caller's thread unless the feed is wrapped in `OnThreads`. Unwrapped, one feed that blocks past the timeout can get every venue listed as timed out, even one that had just answered. And 16 venues that each block for 200 ms take 3.2 s, which makes six of them stale under a 2 s limit.
 - Past about 30,000 waiting requests in one process, calls end with an error. They aren't queued.
-- The limits that README.md gives for a feed that blocks are acceptable. A thread for each holding only fits up to about 10,000 requests, and `OnThreads` adds no cap of its own, so past that the process can abort. With fewer threads, symbols that hang at one host can time out its other symbols too.
+- The limits that README.md gives for a feed that blocks are acceptable. The threads that it advises don't fit for the largest portfolios, and `OnThreads` adds no cap of its own, so with too many the process can abort. With fewer threads, symbols that hang at one host can time out its other symbols too.

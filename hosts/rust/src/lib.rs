@@ -1,11 +1,12 @@
 //! Simulated quote feeds for the demo and the tests. A real `Feed` would connect to each host.
 
-use nbbo::stet::{block_on, BoxError};
-use nbbo::{Feed, FeedLatest, Level, Quote, Venue};
+use nbbo::{stet::BoxError, Feed, FeedLatest, Level, Quote, Venue};
 use std::collections::BTreeMap;
 use std::future::{poll_fn, Future};
 use std::pin::Pin;
-use std::task::Poll;
+use std::sync::atomic::{AtomicBool, Ordering::SeqCst};
+use std::sync::Arc;
+use std::task::{Context, Poll, Wake};
 use std::thread;
 use std::time::{Duration, Instant, SystemTime, UNIX_EPOCH};
 
@@ -57,10 +58,19 @@ pub fn quote(bid: (i64, i64), offer: (i64, i64), age: Duration) -> FeedLatest {
     FeedLatest::Quote(Quote { bid: level(bid), offer: level(offer), unix_micros })
 }
 
-/// Starts a call, and leaves it waiting.
+/// Starts a call, and leaves it waiting. On a busy machine it may yield first, and is then polled again.
 pub fn start<T>(call: impl Future<Output = T>) -> Pin<Box<impl Future<Output = T>>> {
-    let mut call = Box::pin(call);
-    assert!(block_on(poll_fn(|context| Poll::Ready(call.as_mut().poll(context)))).is_pending());
+    struct Woken(AtomicBool);
+    impl Wake for Woken {
+        fn wake(self: Arc<Self>) {
+            self.0.store(true, SeqCst);
+        }
+    }
+
+    let (mut call, woken) = (Box::pin(call), Arc::new(Woken(true.into())));
+    while woken.0.swap(false, SeqCst) {
+        assert!(call.as_mut().poll(&mut Context::from_waker(&woken.clone().into())).is_pending());
+    }
     call
 }
 
