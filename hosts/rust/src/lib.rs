@@ -5,8 +5,8 @@ use std::collections::BTreeMap;
 use std::future::{poll_fn, Future};
 use std::pin::Pin;
 use std::sync::atomic::{AtomicBool, Ordering::SeqCst};
-use std::sync::Arc;
-use std::task::{Context, Poll, Wake};
+use std::sync::{mpsc, Arc};
+use std::task::{Context, Poll, Wake, Waker};
 use std::thread;
 use std::time::{Duration, Instant, SystemTime, UNIX_EPOCH};
 
@@ -38,6 +38,40 @@ impl Feed for SimulatedFeed {
         let (delay, answer) = self.answers.get(&venue).ok_or("unknown venue")?;
         sleep(*delay).await;
         Ok(answer.clone())
+    }
+}
+
+/// Bids 100 for 10 shares at every host, after the same delay. One thread wakes all of its requests, as an
+/// async runtime's timer does.
+pub struct SteadyFeed {
+    delay: Duration,
+    timer: mpsc::Sender<(Instant, Waker)>,
+}
+
+impl SteadyFeed {
+    pub fn new(delay: Duration) -> Self {
+        let (timer, alarms) = mpsc::channel::<(Instant, Waker)>();
+        thread::spawn(move || {
+            for (deadline, waker) in alarms {
+                thread::sleep(deadline.saturating_duration_since(Instant::now()));
+                waker.wake();
+            }
+        });
+        Self { delay, timer }
+    }
+}
+
+impl Feed for SteadyFeed {
+    async fn latest(&self, _: String, _: String, _: String) -> Result<FeedLatest, BoxError> {
+        let deadline = Instant::now() + self.delay;
+        poll_fn(|context| {
+            if Instant::now() >= deadline {
+                return Poll::Ready(Ok(quote((100, 10), (101, 10), Duration::ZERO)));
+            }
+            self.timer.send((deadline, context.waker().clone()))?;
+            Poll::Pending
+        })
+        .await
     }
 }
 
