@@ -16,6 +16,7 @@ None.
 10. A venue's prices and sizes for a symbol all come from one quote, and that's the main host's whenever it counts.
 11. A venue is listed as on its backup exactly when its quote came from there.
 12. With the threads that README.md advises, a symbol that hangs costs me only that symbol at that host, however often I ask.
+13. A panic while one call is being woken costs no other call an answer or its timeout.
 
 ## Other rules
 - A timeout is rounded up to a whole millisecond.
@@ -23,6 +24,7 @@ None.
 - A quote whose age is exactly the limit is fresh.
 - A venue may quote one side or neither. It isn't listed as left out for that, and a backup's quote with neither side still puts its venue on its backup.
 - A feed that returns an error is listed as unavailable, with the error's text. One that panics is listed as unavailable too, unless it had already timed out.
+- A panic in waking a call is caught, and isn't passed on to anyone. That call only goes on if its executor polls it again.
 - One bad side spoils the whole quote.
 - Venues are told apart by their exact names. Several may share a host. A backup may even be its venue's main host, which is then asked twice, and has one set of threads under `OnThreads`.
 - An empty list of venues gives an empty market, and isn't an error.

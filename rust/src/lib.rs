@@ -2,6 +2,7 @@
 //!
 //! This is a thin layer over `stet_nbbo`, the crate that Stet generates. That crate ends the whole call
 //! if a feed returns an error or panics, before any Stet code can see it, so those are caught here.
+//! So is a panic in a caller's waker, which would end a thread that other calls need.
 
 #![forbid(unsafe_code)]
 
@@ -10,8 +11,9 @@ mod on_threads;
 use std::future::{poll_fn, Future};
 use std::mem;
 use std::panic::{catch_unwind, AssertUnwindSafe};
-use std::pin::Pin;
-use std::task::{Context, Poll};
+use std::pin::{pin, Pin};
+use std::sync::Arc;
+use std::task::{Context, Poll, Wake, Waker};
 use stet_nbbo::stet::{BoxError, Error, Micros};
 
 pub use on_threads::OnThreads;
@@ -36,7 +38,7 @@ pub async fn best_bid_offer(
     timeout: Micros,
     feed: &impl Feed,
 ) -> Result<Nbbo, Error<BadRequest>> {
-    stet_nbbo::best_bid_offer(symbol, venues, max_age, timeout, &Contained(feed)).await
+    with_contained_waker(stet_nbbo::best_bid_offer(symbol, venues, max_age, timeout, &Contained(feed))).await
 }
 
 /// Nets the positions, asks every venue about every holding at once, and returns each holding's view, mark
@@ -51,7 +53,8 @@ pub async fn value_portfolio(
     timeout: Micros,
     feed: &impl Feed,
 ) -> Result<Valuation, Error<BadPortfolio>> {
-    stet_nbbo::value_portfolio(positions, venues, max_age, timeout, &Contained(feed)).await
+    let feed = Contained(feed);
+    with_contained_waker(stet_nbbo::value_portfolio(positions, venues, max_age, timeout, &feed)).await
 }
 
 /// A feed that never returns an error or panics.
@@ -85,8 +88,33 @@ impl<F> Drop for Request<F> {
     }
 }
 
+/// Awaits a future that's woken from a shared thread, such as the one that ends every call's timeouts.
+async fn with_contained_waker<T>(future: impl Future<Output = T>) -> T {
+    let mut future = pin!(future);
+    poll_fn(|context| {
+        let waker = Waker::from(Arc::new(ContainedWaker(Some(context.waker().clone()))));
+        future.as_mut().poll(&mut Context::from_waker(&waker))
+    })
+    .await
+}
+
+/// A caller's waker, which never panics as it's woken or dropped. It's only empty during the drop.
+struct ContainedWaker(Option<Waker>);
+
+impl Wake for ContainedWaker {
+    fn wake(self: Arc<Self>) {
+        unless_it_panics(|| self.0.as_ref().map(Waker::wake_by_ref));
+    }
+}
+
+impl Drop for ContainedWaker {
+    fn drop(&mut self) {
+        unless_it_panics(|| drop(self.0.take()));
+    }
+}
+
 fn unless_it_panics<T>(code: impl FnOnce() -> T) -> Option<T> {
-    // What a panic carries is the feed's too, and dropping it may start another.
+    // What a panic carries is the caller's too, and dropping it may start another.
     let discard = |payload| catch_unwind(AssertUnwindSafe(|| drop(payload))).map_err(mem::forget);
     catch_unwind(AssertUnwindSafe(code)).map_err(discard).ok()
 }

@@ -1,6 +1,6 @@
 //! Keeps a feed that blocks from holding up the call and the other venues.
 
-use crate::{Contained, Feed, FeedLatest};
+use crate::{with_contained_waker, Contained, Feed, FeedLatest};
 use std::collections::{BTreeMap, HashMap, HashSet};
 use std::future::{poll_fn, Future};
 use std::io;
@@ -102,7 +102,7 @@ impl<F: Feed + Send + Sync + 'static> Feed for OnThreads<F> {
         let pool = self.pool(venue, &host);
         let job = Job { host, symbol, answer: Slot::new(), abandoned: Slot::new() };
         let mut ticket = pool.submit(Arc::new(job))?;
-        let answer = poll_fn(|context| ticket.job.answer.poll(context)).await;
+        let answer = with_contained_waker(poll_fn(|context| ticket.job.answer.poll(context))).await;
         ticket.is_answered = true;
         answer
     }
