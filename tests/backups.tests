@@ -177,6 +177,12 @@ test "a main host that answers in time counts, though its backup is quicker or s
   expect view.bid == from_main and view.excluded.is_empty() and view.on_backup.is_empty()
 }
 
+test "a view shows that a backup is failing before it's needed" {
+  healthy = view_of(b_main)
+  view = view_of(b_main, each(down, silent))
+  expect Nbbo { ..view, as_of: healthy.as_of } != healthy
+}
+
 test "a main quote that goes stale while another venue is awaited gives way to its backup" {
   sim.set_max_delay(0ms)
   var fake = usual_feed(Script { ..b_main, age: 1.9s })
