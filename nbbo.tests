@@ -56,6 +56,7 @@ test "the venues are asked at once, and named in the order they were given" {
     market: :normal,
     excluded: [],
     on_backup: [],
+    failing_backups: [],
     as_of: started + 400ms,
   }
 }

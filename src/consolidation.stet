@@ -19,6 +19,13 @@ pub data Fallback {
   reason: Reason,
 }
 
+// A venue whose backup's answer wouldn't count, whether or not it was needed.
+pub data FailingBackup {
+  venue: Text,
+  // The backup's own reason.
+  reason: Reason,
+}
+
 // The national best bid and offer.
 pub data Nbbo {
   // The highest bid among the fresh quotes, if any has one.
@@ -30,6 +37,8 @@ pub data Nbbo {
   excluded: List<Exclusion>,
   // The venues that count by their backup's quote, in the order that they were given.
   on_backup: List<Fallback>,
+  // The venues whose backup's answer wouldn't count, in the order that they were given.
+  failing_backups: List<FailingBackup>,
   // The time at which the quotes' ages were measured.
   as_of: Moment,
 }
@@ -46,6 +55,10 @@ spec fn is_on_backup(reply: Reply, now: Moment, max_age: Duration) -> Bool {
   fresh_quote(reply.main, now, max_age) is none
     and reply.backup is some(answer)
     and fresh_quote(answer, now, max_age) is not none
+}
+
+spec fn has_failing_backup(reply: Reply, now: Moment, max_age: Duration) -> Bool {
+  reply.backup is some(answer) and fresh_quote(answer, now, max_age) is none
 }
 
 spec fn fresh_entry(reply: Reply, side: Side, now: Moment, max_age: Duration) -> Entry? {
@@ -118,6 +131,7 @@ pub fn consolidate(replies: [Reply], now: Moment, max_age: Duration) -> Nbbo {
 
   spec unusable = replies.filter(reply => counted_quote(reply, now, max_age) is none)
   spec rescued = replies.filter(reply => is_on_backup(reply, now, max_age))
+  spec failing = replies.filter(reply => has_failing_backup(reply, now, max_age))
 
   claim book.is_best(result.bid, :bid, fresh_entries(replies, :bid, now, max_age))
   claim book.is_best(result.offer, :offer, fresh_entries(replies, :offer, now, max_age))
@@ -134,6 +148,22 @@ pub fn consolidate(replies: [Reply], now: Moment, max_age: Duration) -> Nbbo {
   claim every at, fallback in result.on_backup {
     fallback.venue == rescued[at].venue
       and screening.is_true_reason(fallback.reason, rescued[at].main, now, max_age)
+  }
+
+  claim result.failing_backups.size == failing.size
+  claim every at, listed in result.failing_backups {
+    listed.venue == failing[at].venue
+      and failing[at].backup is some(answer)
+      and screening.is_true_reason(listed.reason, answer, now, max_age)
+  }
+
+  // Whatever counts as fresh, the desk is never left relying on a backup that has no recent quote,
+  // and is never warned about one that has, or about a venue that has no backup.
+  claim every reply in replies {
+    (any listed in result.failing_backups { listed.venue == reply.venue })
+      == (reply.backup is not none
+        and not (reply.backup is some(:quote(quote))
+          and (now.micros() - quote.unix_micros).abs() <= max_age.micros()))
   }
 
   // A venue is listed as on its backup exactly when its quote came from there.
@@ -217,7 +247,16 @@ pub fn consolidate(replies: [Reply], now: Moment, max_age: Duration) -> Nbbo {
   prove every entry in offers { entry.size > 0 }
   bid = book.find_best(:bid, bids)
   offer = book.find_best(:offer, offers)
-  view = Nbbo { bid, offer, market: book.classify(bid, offer), excluded, on_backup, as_of: now }
+  view = Nbbo {
+    bid,
+    offer,
+    market: book.classify(bid, offer),
+    excluded,
+    on_backup,
+    failing_backups: [],
+    as_of: now,
+  }
+
   prove every reply in replies {
     is_named(reply.venue, view.on_backup) == is_on_backup(reply, now, max_age)
   }

@@ -25,6 +25,7 @@ test "a stale quote neither sets a price nor adds to a size" {
       Exclusion { venue: "EDGX", reason: :timed_out },
     ],
     on_backup: [],
+    failing_backups: [],
     as_of: now,
   }
 }
@@ -67,6 +68,25 @@ test "a quote with neither side counts, from either host" {
   expect outcome(:timed_out, empty) == (none, [:timed_out], [])
 }
 
+// Why a lone venue's backup is listed as failing. Its main host's answer makes no difference.
+fn backup_faults(backup: Answer?) -> List<Reason> {
+  main: Answer = each(bidding(100), bidding(100, 3s), :unavailable("main is down"))
+  view = consolidate([Reply { venue: "IEX", main, backup }], now, 2s)
+  view.failing_backups.map(each => each.reason)
+}
+
+test backup_faults {
+  none                            => []
+  bidding(99, 2s)                 => []
+  bidding(99, -2s)                => []
+  quoting("IEX", none, none).main => []
+  bidding(99, 2s + 1us)           => [:stale(2s + 1us)]
+  bidding(99, -2s - 1us)          => [:future_dated(2s + 1us)]
+  :timed_out                      => [:timed_out]
+  :malformed                      => [:invalid_quote]
+  :unavailable("down")            => [:unavailable("down")]
+}
+
 // With so few prices and ages, generated venues often tie, lock, cross and sit on the limit.
 type Price = Int where 1 <= it <= 4
 type Shares = Int where 1 <= it <= 1_000
@@ -103,7 +123,9 @@ data Hosts { main: Sample, backup: Sample? }
 
 test "agrees with a search of every price" (venues: List<Hosts>) {
   var replies = List<Reply>(), samples = List<Sample>(), on_backup = List<Text>()
+  var failing = List<Text>()
   for index, hosts in venues {
+    if hosts.backup is some(spare) and not spare.counts() { failing.push("{index}") }
     backup = hosts.backup.map(sample => sample.reply("{index}").main)
     replies.push(Reply { ..hosts.main.reply("{index}"), backup })
     if not hosts.main.counts() and hosts.backup is some(spare) {
@@ -130,4 +152,5 @@ test "agrees with a search of every price" (venues: List<Hosts>) {
 
   expect view.excluded.map(exclusion => exclusion.venue) == left_out
   expect view.on_backup.map(fallback => fallback.venue) == on_backup
+  expect view.failing_backups.map(listed => listed.venue) == failing
 }

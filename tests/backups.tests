@@ -4,7 +4,7 @@ import sim
 import tasks
 import ../nbbo { best_bid_offer, value_portfolio }
 import ../src/book { Best }
-import ../src/consolidation { Exclusion, Fallback, Nbbo }
+import ../src/consolidation { Exclusion, FailingBackup, Fallback, Nbbo }
 import ../src/exits { Fill }
 import ../src/feed { Feed, Level, Quote, Venue }
 import ../src/netting { Position }
@@ -216,4 +216,61 @@ test "whatever goes wrong, a venue's prices are all from the host that the view 
       else => panic("B is listed twice")
     }
   })
+}
+
+const two_backups: List<Venue> = [
+  Venue { name: "A", host: "a" },
+  Venue { name: "B", host: "b", backup: "b2" },
+  Venue { name: "C", host: "c", backup: "c2" },
+]
+
+// Every host bids 100 for 10 shares of ACME and of BOLT, apart from these scripts for ACME.
+fn even_feed(changes: [(Text, Script)]) -> FakeFeed {
+  var scripts = Map<(Text, Text), Script>()
+  for host in ["a", "b", "b2", "c", "c2"] {
+    for symbol in ["ACME", "BOLT"] { scripts[(host, symbol)] = Script { bid: level(100, 10) } }
+  }
+
+  for (host, script) in changes { scripts[(host, "ACME")] = script }
+  FakeFeed { scripts }
+}
+
+test "failing backups are listed in order, with their own reasons, though none is needed"
+    with Feed = even_feed([("b2", silent), ("c2", down)]) {
+  sim.set_max_delay(0ms)
+  view = best_bid_offer("ACME", two_backups, 2s, 250ms)
+  expect view.bid == Best { price: 100, size: 30, venues: ["A", "B", "C"] }
+  expect view.excluded.is_empty() and view.on_backup.is_empty()
+  expect view.failing_backups == [
+    FailingBackup { venue: "B", reason: :timed_out },
+    FailingBackup { venue: "C", reason: :unavailable("down") },
+  ]
+}
+
+test "a healthy backup isn't listed, even if its quote has neither side"
+    with Feed = even_feed([("b2", each(b_backup, Script {}))]) {
+  sim.set_max_delay(0ms)
+  expect best_bid_offer("ACME", two_backups, 2s, 250ms).failing_backups.is_empty()
+}
+
+test "in a portfolio, a backup is listed as failing for each symbol by itself"
+    with Feed = even_feed([("b", down), ("b2", Script { bid: level(100, 10), age: 5s })]) {
+  sim.set_max_delay(0ms)
+  positions = ["ACME", "BOLT"].map(symbol => Position { symbol, shares: 30 })
+  valuation = value_portfolio(positions, two_backups, 2s, 250ms)
+
+  acme = valuation.holdings[0]
+  expect acme.view.excluded == [Exclusion { venue: "B", reason: :unavailable("down") }]
+  expect acme.view.failing_backups == [FailingBackup { venue: "B", reason: :stale(5s) }]
+  expect acme.exit.cash == 2_000 and acme.exit.uncovered == 10
+
+  bolt = valuation.holdings[1]
+  expect bolt.view.failing_backups.is_empty() and bolt.exit.cash == 3_000
+}
+
+test "a backup's quote that goes stale while another host is awaited is listed"
+    with Feed = even_feed([("a", silent), ("b2", Script { age: 1.9s })]) {
+  sim.set_max_delay(0ms)
+  expect best_bid_offer("ACME", two_backups, 2s, 250ms).failing_backups
+    == [FailingBackup { venue: "B", reason: :stale(2.15s) }]
 }

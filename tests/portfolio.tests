@@ -3,10 +3,11 @@
 import sim
 import tasks
 import ../nbbo { BadPortfolio, best_bid_offer, value_portfolio }
-import ../src/consolidation { Exclusion, Fallback, Nbbo, Reply }
+import ../src/consolidation { Exclusion, FailingBackup, Fallback, Nbbo, Reply }
 import ../src/exits { Exit, Fill }
 import ../src/feed { Feed, Level, Quote, Venue }
 import ../src/netting { Position }
+import ../src/screening { Reason }
 import ../src/valuation { Valuation, ValuedHolding }
 
 // How a fake venue answers for one symbol. It makes its quote `age` before it answers.
@@ -284,6 +285,11 @@ fn Script.after(self, waited: Duration) -> Script { Script { ..self, age: @age -
 
 fn Script.counts(self) -> Bool { @delay <= 450ms and @age <= 1s }
 
+// Why it doesn't count.
+fn Script.reason(self) -> Reason {
+  if @delay > 450ms { :timed_out } else { :stale(@age) }
+}
+
 // Trades one share at a time, each at the first venue with the best price that has any left.
 fn model_exit(shares: Int, scripts: [Script]) -> Exit {
   var left = scripts.map(script => {
@@ -345,16 +351,29 @@ fn model_choice(
     backup = fake.backups.get((venue.name, symbol)).map(script => script.after(waited))
     if not main.counts() and backup is some(spare) and spare.counts() {
       answers.push(spare)
-      on_backup.push(Fallback {
-        venue: venue.name,
-        reason: if main.delay > 450ms { :timed_out } else { :stale(main.age) },
-      })
+      on_backup.push(Fallback { venue: venue.name, reason: main.reason() })
     } else {
       answers.push(main)
     }
   }
 
   (answers, on_backup)
+}
+
+fn model_failing(
+  fake: FakeFeed,
+  venues: [Venue],
+  symbol: Str,
+  waited: Duration,
+) -> List<FailingBackup> {
+  venues.filter_map(venue => {
+    backup = (try fake.backups.get((venue.name, symbol))).after(waited)
+    if backup.counts() {
+      none
+    } else {
+      FailingBackup { venue: venue.name, reason: backup.reason() }
+    }
+  })
 }
 
 // The venues, their feed, and how long it takes to ask it about these symbols.
@@ -384,7 +403,8 @@ test "best_bid_offer chooses the same hosts as the model" (samples: List<Samples
   expect Clock.now() == started + waited
 
   (answers, on_backup) = model_choice(fake, venues, "acme", waited)
-  expect view == Nbbo { ..model_view(answers), on_backup }
+  failing_backups = model_failing(fake, venues, "acme", waited)
+  expect view == Nbbo { ..model_view(answers), on_backup, failing_backups }
 }
 
 test "agrees with a model that trades one share at a time" (
@@ -408,7 +428,8 @@ test "agrees with a model that trades one share at a time" (
   for at, symbol in symbols {
     shares = positions.sum(((held, count)) => if held == symbol { Int(count) } else { 0 })
     (answers, on_backup) = model_choice(fake, venues, symbol.name, waited)
-    view = Nbbo { ..model_view(answers), on_backup }
+    failing_backups = model_failing(fake, venues, symbol.name, waited)
+    view = Nbbo { ..model_view(answers), on_backup, failing_backups }
     exit = model_exit(shares, answers)
     mark: i128? = if shares == 0 { 0 } else { exit.fills.first().map(best => best.price * shares) }
     expect valuation.holdings[at] == ValuedHolding { symbol: symbol.name, shares, view, mark, exit }
