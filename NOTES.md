@@ -11,12 +11,13 @@ None.
 5. Every venue that's left out is listed with the reason, and no other venue is. One with a backup is only left out if neither host's answer counts, and then it's listed once, with the main host's reason.
 6. A venue that's silent, down or sending nonsense costs me only that venue, and no more time than my timeout. But rule 1 comes first, so a quote that passes my limit while such a venue is awaited is left out too. That only happens to a quote that had less time to spare than the wait took. A feed that may block its thread needs `OnThreads` for this rule to hold, with the threads that README.md advises. In a portfolio, a venue that fails for one symbol is left out of that symbol alone, though waiting for it ages every quote. A venue with a backup still costs one timeout at most, and trouble at one of its hosts doesn't cost me the other. But a backup is awaited even if it isn't needed, so a silent one can age out a quote in the same way, whether that's another venue's or its own main host's.
 7. An exit uses no quoted share twice, passes over no better fresh price, and leaves shares uncovered only when that side's fresh quotes are used up. Filled plus uncovered is exactly my holding's size.
-8. Rules 1 to 6, 10 and 11 hold for every symbol of a portfolio, at the result's one time. No mark or fill comes from a quote that's stale then, or from another symbol's.
+8. Rules 1 to 6, 10, 11 and 14 hold for every symbol of a portfolio, at the result's one time. No mark or fill comes from a quote that's stale then, or from another symbol's.
 9. Every figure in a valuation is exact, and a holding that's missing from the sum of marks is always listed.
 10. A venue's prices and sizes for a symbol all come from one quote, and that's the main host's whenever it counts.
 11. A venue is listed as on its backup exactly when its quote came from there.
 12. With the threads that README.md advises, a symbol that hangs costs me only that symbol at that host, however often I ask.
 13. A panic while one call is being woken costs no other call an answer or its timeout.
+14. A backup is listed as failing exactly when its answer wouldn't count.
 
 ## Other rules
 - A timeout is rounded up to a whole millisecond.

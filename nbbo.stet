@@ -66,6 +66,7 @@ BadPortfolio is Shown {
 
 // Asks every venue for its quote at once, and returns the best bid and offer among the fresh ones.
 // A venue's backup is asked at the same time, and is used if its main host's answer doesn't count.
+// If the backup's own answer wouldn't count, it's listed as failing, needed or not.
 //
 // `max_age` is the staleness limit, and `timeout` is how long each feed has to answer. Ages are
 // measured when the waiting is over, so keep the timeout well below the limit.

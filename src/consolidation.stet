@@ -247,13 +247,14 @@ pub fn consolidate(replies: [Reply], now: Moment, max_age: Duration) -> Nbbo {
   prove every entry in offers { entry.size > 0 }
   bid = book.find_best(:bid, bids)
   offer = book.find_best(:offer, offers)
+  failing_backups = replies.filter_map(reply => judge_backup(reply, now, max_age))
   view = Nbbo {
     bid,
     offer,
     market: book.classify(bid, offer),
     excluded,
     on_backup,
-    failing_backups: [],
+    failing_backups,
     as_of: now,
   }
 
@@ -301,4 +302,9 @@ fn judge(reply: Reply, now: Moment, max_age: Duration) -> Standing {
   } else {
     :left_out(reason)
   }
+}
+
+fn judge_backup(reply: Reply, now: Moment, max_age: Duration) -> FailingBackup? {
+  :left_out(reason) = screening.screen(try reply.backup, now, max_age) else return none
+  FailingBackup { venue: reply.venue, reason }
 }

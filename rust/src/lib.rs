@@ -19,7 +19,7 @@ use stet_nbbo::stet::{BoxError, Error, Micros};
 pub use on_threads::OnThreads;
 pub use stet_nbbo::{mirror, stet, MAX_POSITION, MAX_PRICE, MAX_REQUESTS};
 pub use stet_nbbo::{BadPortfolio, Exit, Fill, Position, Valuation, ValuedHolding};
-pub use stet_nbbo::{BadRequest, Best, Exclusion, Fallback, Market, Nbbo, Reason};
+pub use stet_nbbo::{BadRequest, Best, Exclusion, FailingBackup, Fallback, Market, Nbbo, Reason};
 pub use stet_nbbo::{Feed, FeedLatest, Level, Quote, Venue};
 
 /// Asks every venue for its quote at once, and returns the best bid and offer among the fresh ones.
@@ -27,7 +27,8 @@ pub use stet_nbbo::{Feed, FeedLatest, Level, Quote, Venue};
 /// `max_age` is the staleness limit, and `timeout` is how long each feed has to answer. Ages are
 /// measured when the waiting is over, so keep the timeout well below the limit.
 ///
-/// A venue's backup is asked at the same time, and is used if its main host's answer doesn't count.
+/// A venue's backup is asked at the same time, and is used if its main host's answer doesn't count. If
+/// the backup's own answer wouldn't count, it's listed in [`Nbbo::failing_backups`], needed or not.
 ///
 /// If `feed` returns an error or panics, just that host is passed over, as [`Reason::Unavailable`]. If it
 /// may block its thread, wrap it in [`OnThreads`].

@@ -59,16 +59,18 @@ fn any_trouble_at_the_main_host_puts_its_venue_on_its_backup() {
         assert_eq!((view.bid, view.offer), (best(102, 80, &["B"]), best(103, 300, &["A", "C"])));
         assert_eq!((view.market, view.excluded), (Market::Normal, vec![]));
         assert_eq!(view.on_backup, [Fallback { venue: "B".into(), reason }]);
+        assert_eq!(view.failing_backups, []);
     }
 }
 
 #[test]
-fn trouble_at_the_backup_costs_nothing_but_the_wait() {
+fn trouble_at_the_backup_is_listed_and_costs_nothing_but_the_wait() {
     let swapped =
         [Venue { name: "B".into(), host: "backup.b.example".into(), backup: Some("b.example".into()) }];
-    for (symbol, _) in troubles() {
+    for (symbol, reason) in troubles() {
         let view = block_on(best_bid_offer(symbol, &swapped, MAX_AGE, TIMEOUT, &TroubledFeed)).unwrap();
         assert_eq!((view.bid, view.excluded, view.on_backup), (best(102, 80, &["B"]), vec![], vec![]));
+        assert_eq!(view.failing_backups, [FailingBackup { venue: "B".into(), reason }]);
     }
 }
 
