@@ -5,7 +5,7 @@ use std::collections::BTreeMap;
 use std::future::{poll_fn, Future};
 use std::pin::Pin;
 use std::sync::atomic::{AtomicBool, Ordering::SeqCst};
-use std::sync::{mpsc, Arc};
+use std::sync::{mpsc, Arc, Mutex, PoisonError};
 use std::task::{Context, Poll, Wake, Waker};
 use std::thread;
 use std::time::{Duration, Instant, SystemTime, UNIX_EPOCH};
@@ -106,6 +106,13 @@ pub fn start<T>(call: impl Future<Output = T>) -> Pin<Box<impl Future<Output = T
         assert!(call.as_mut().poll(&mut Context::from_waker(&woken.clone().into())).is_pending());
     }
     call
+}
+
+/// Runs one large test at a time. Two at once could have more requests waiting than a process has room for.
+pub fn alone<T>(work: impl FnOnce() -> T) -> T {
+    static TURN: Mutex<()> = Mutex::new(());
+    let _turn = TURN.lock().unwrap_or_else(PoisonError::into_inner);
+    work()
 }
 
 /// Waits without blocking. It stands in for an async runtime's timer, to avoid a dependency.

@@ -1,11 +1,10 @@
 //! Values the largest portfolios. These use the real clock, so the margins are wide.
 
-use desk::{quote, venue, venue_with_backup, SimulatedFeed};
+use desk::{alone, quote, venue, venue_with_backup, SimulatedFeed};
 use nbbo::stet::{block_on, BoxError, Error, Micros};
 use nbbo::*;
 use std::future::pending;
 use std::sync::atomic::{AtomicUsize, Ordering::SeqCst};
-use std::sync::{Mutex, PoisonError};
 use std::thread;
 use std::time::{Duration, Instant};
 
@@ -33,13 +32,6 @@ impl Feed for CountingFeed {
         }
         Ok(quote((100, 10), (101, 10), Duration::ZERO))
     }
-}
-
-/// Two of these at once could have more requests waiting than a process has room for.
-fn alone<T>(work: impl FnOnce() -> T) -> T {
-    static TURN: Mutex<()> = Mutex::new(());
-    let _turn = TURN.lock().unwrap_or_else(PoisonError::into_inner);
-    work()
 }
 
 /// Checks that the call takes about one timeout, and that each symbol leaves out just SILENT.
