@@ -1,11 +1,13 @@
 //! Tests the figures that README.md gives for calls that are made at once.
 
-use desk::{alone, venue, venue_with_backup, SteadyFeed};
-use nbbo::stet::Micros;
+use desk::{alone, start, venue, venue_with_backup, SteadyFeed};
+use nbbo::stet::{BoxError, Micros};
 use nbbo::*;
-use std::future::Future;
+use std::future::{pending, Future};
+use std::sync::atomic::{AtomicUsize, Ordering::SeqCst};
 use std::sync::{mpsc, Arc};
 use std::task::{Context, Poll, Wake};
+use std::thread;
 use std::time::Duration;
 
 const MAX_AGE: Micros = Micros::from_secs(30);
@@ -16,13 +18,19 @@ const ROOM: usize = 30_000;
 /// A call with so many venues, which all have backups or all don't.
 #[derive(Clone, Copy, Debug)]
 struct Call {
+    /// If there are any, it values a portfolio.
+    holdings: Option<usize>,
     venues: usize,
     has_backups: bool,
 }
 
 impl Call {
     fn at(venues: usize) -> Self {
-        Self { venues, has_backups: false }
+        Self { holdings: None, venues, has_backups: false }
+    }
+
+    fn valuing(self, holdings: usize) -> Self {
+        Self { holdings: Some(holdings), ..self }
     }
 
     fn with_backups(self) -> Self {
@@ -30,7 +38,7 @@ impl Call {
     }
 
     fn requests(self) -> usize {
-        self.venues * if self.has_backups { 2 } else { 1 }
+        self.holdings.unwrap_or(1) * self.venues * if self.has_backups { 2 } else { 1 }
     }
 
     /// What README.md says that it counts toward the limit.
@@ -42,8 +50,14 @@ impl Call {
     async fn make(self, timeout: Micros, feed: &impl Feed) -> Option<usize> {
         let named = if self.has_backups { venue_with_backup } else { venue };
         let venues: Vec<_> = (0..self.venues).map(|number| named(&format!("V{number}"))).collect();
-        let view = best_bid_offer("ACME", &venues, MAX_AGE, timeout, feed).await.ok()?;
-        Some(view.excluded.len() + view.on_backup.len() + view.failing_backups.len())
+        let lost = |view: &Nbbo| view.excluded.len() + view.on_backup.len() + view.failing_backups.len();
+        let Some(holdings) = self.holdings else {
+            return Some(lost(&best_bid_offer("ACME", &venues, MAX_AGE, timeout, feed).await.ok()?));
+        };
+        let positions: Vec<_> =
+            (0..holdings).map(|at| Position { symbol: format!("S{at}"), shares: 1 }).collect();
+        let valuation = value_portfolio(&positions, &venues, MAX_AGE, timeout, feed).await.ok()?;
+        Some(valuation.holdings.iter().map(|holding| lost(&holding.view)).sum())
     }
 }
 
@@ -79,4 +93,56 @@ fn as_many_calls_as_the_limit_allows_end_without_an_error() {
         alone(|| run_all(calls)).iter().filter(|lost| lost.is_none()).count()
     });
     assert_eq!(errors, [0; 4]);
+}
+
+/// Repeats the calls in turn, for as long as the limit has room for the next.
+fn up_to_the_limit(mix: &[Call]) -> Vec<Call> {
+    let mut taken = 0;
+    let fits = |call: &Call| {
+        taken += call.room();
+        taken <= ROOM
+    };
+    mix.iter().copied().cycle().take_while(fits).collect()
+}
+
+/// Never answers, and counts its requests.
+#[derive(Default)]
+struct SilentFeed(AtomicUsize);
+
+impl Feed for SilentFeed {
+    async fn latest(&self, _: String, _: String, _: String) -> Result<FeedLatest, BoxError> {
+        self.0.fetch_add(1, SeqCst);
+        pending().await
+    }
+}
+
+/// Whether all of the calls' requests can be waiting at the same time, when three threads make the calls.
+fn can_all_wait(calls: &[Call]) -> bool {
+    let feed = &SilentFeed::default();
+    let start_all = |calls: &[Call]| -> Vec<_> {
+        calls.iter().map(|call| start(call.make(Micros::from_secs(29), feed))).collect()
+    };
+    thread::scope(|scope| {
+        let threads: Vec<_> = calls
+            .chunks(calls.len().div_ceil(3))
+            .map(|share| scope.spawn(move || start_all(share)))
+            .collect();
+        let waiting: Vec<_> = threads.into_iter().map(|thread| thread.join()).collect();
+        waiting.iter().all(Result::is_ok)
+            && feed.0.load(SeqCst) == calls.iter().map(|call| call.requests()).sum()
+    })
+}
+
+#[test]
+fn any_mix_of_calls_within_the_limit_can_wait_at_once() {
+    let mut kinds = Vec::new();
+    for call in [Call::at(1), Call::at(1).with_backups(), Call::at(3), Call::at(8).with_backups()] {
+        kinds.extend([call, call.valuing(1), call.valuing(5)]);
+    }
+    let mut mixes: Vec<_> = kinds.iter().map(|&call| up_to_the_limit(&[call])).collect();
+    mixes.push(up_to_the_limit(&kinds));
+    mixes.push(up_to_the_limit(&[&[Call::at(16).valuing(1_250)], &[Call::at(1); ROOM][..]].concat()));
+
+    let failed: Vec<_> = (0..mixes.len()).filter(|&at| !alone(|| can_all_wait(&mixes[at]))).collect();
+    assert_eq!(failed, [], "these of the {} mixes didn't fit", mixes.len());
 }
