@@ -49,5 +49,5 @@ The owner has decided these, which were open questions:
 - A price or size of 0 is nonsense, and not an empty side, so the quote's good side is lost too. A feed has to send no side in its place.
 - A venue whose own bid is at or above its own offer still counts, so it can set both best prices, and the market shows as locked or crossed.
 - Requests run on the caller's thread unless the feed is wrapped in `OnThreads`. Unwrapped, one feed that blocks past the timeout can get every venue listed as timed out, even one that had just answered. And 16 venues that each block for 200 ms take 3.2 s, which makes six of them stale under a 2 s limit.
-- Past about 30,000 waiting requests in one process, calls end with an error. They aren't queued.
+- One process has room for 30,000, counting each call under way as one, each of its requests as one, and each thread as two. Past that, calls can end with an error. They aren't queued.
 - The limits that README.md gives for a feed that blocks are acceptable. The threads that it advises don't fit for the largest portfolios, and `OnThreads` adds no cap of its own, so with too many the process can abort. With fewer threads, symbols that hang at one host can time out its other symbols too.

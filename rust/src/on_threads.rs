@@ -77,8 +77,8 @@ impl<F> OnThreads<F> {
     /// symbol that you ever ask about, allow one thread more than the requests for it that a host can have
     /// at once. That's two for each symbol if you make one call at a time.
     ///
-    /// A process that runs out of room for stacks may abort. On a stock Linux, keep the waiting requests plus
-    /// twice the threads, over all hosts, under about 30,000. README.md has figures for a large portfolio.
+    /// A process that runs out of room for stacks may abort. On a stock Linux, keep its calls, plus their
+    /// requests, plus twice its threads, within 30,000. README.md has figures for a large portfolio.
     ///
     /// # Panics
     /// If `max_threads_per_host` is 0, since no venue could ever be asked.

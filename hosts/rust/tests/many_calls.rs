@@ -43,7 +43,7 @@ impl Call {
 
     /// What README.md says that it counts toward the limit.
     fn room(self) -> usize {
-        self.requests()
+        self.requests() + 1
     }
 
     /// Returns how many of its requests were lost, or nothing if it ended with an error.
