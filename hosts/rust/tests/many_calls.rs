@@ -146,3 +146,23 @@ fn any_mix_of_calls_within_the_limit_can_wait_at_once() {
     let failed: Vec<_> = (0..mixes.len()).filter(|&at| !alone(|| can_all_wait(&mixes[at]))).collect();
     assert_eq!(failed, [], "these of the {} mixes didn't fit", mixes.len());
 }
+
+/// The timeout that README.md advises for a call, if every host answers in 20 ms, or 100 ms if that's more.
+fn advised_timeout(call: Call, _on_its_thread: &[Call]) -> Micros {
+    Micros::from_millis(100).max(Micros(20_000 + 100 * call.requests() as i64))
+}
+
+/// Makes the calls at once on this thread, and returns how many answers they lost.
+fn lost_on_one_thread(calls: &[Call]) -> usize {
+    let feed = SteadyFeed::new(Duration::from_millis(20));
+    let timeouts: Vec<_> = calls.iter().map(|&call| advised_timeout(call, calls)).collect();
+    let results =
+        alone(|| run_all(calls.iter().zip(timeouts).map(|(call, timeout)| call.make(timeout, &feed))));
+    results.into_iter().map(|lost| lost.expect("it ended with an error")).sum()
+}
+
+#[test]
+fn with_the_advised_timeout_a_call_loses_nothing_beside_the_largest_portfolio() {
+    let (small, large) = (Call::at(3), Call::at(16).valuing(1_250));
+    assert_eq!([lost_on_one_thread(&[small, large]), lost_on_one_thread(&[large, small])], [0, 0]);
+}
