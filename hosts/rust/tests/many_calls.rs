@@ -166,3 +166,15 @@ fn with_the_advised_timeout_a_call_loses_nothing_beside_the_largest_portfolio() 
     let (small, large) = (Call::at(3), Call::at(16).valuing(1_250));
     assert_eq!([lost_on_one_thread(&[small, large]), lost_on_one_thread(&[large, small])], [0, 0]);
 }
+
+#[test]
+fn with_the_advised_timeout_no_mix_of_calls_on_one_thread_loses_an_answer() {
+    let (tiny, backed_up) = (Call::at(1), Call::at(2).with_backups());
+    let mixes = [
+        up_to_the_limit(&[tiny]),
+        up_to_the_limit(&[tiny.valuing(1), backed_up]),
+        up_to_the_limit(&[Call::at(16).valuing(100), tiny]),
+        vec![backed_up, tiny.valuing(20_000), backed_up.valuing(2_000)],
+    ];
+    assert_eq!(mixes.map(|calls| lost_on_one_thread(&calls)), [0; 4]);
+}
