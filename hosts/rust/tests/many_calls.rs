@@ -147,17 +147,13 @@ fn any_mix_of_calls_within_the_limit_can_wait_at_once() {
     assert_eq!(failed, [], "these of the {} mixes didn't fit", mixes.len());
 }
 
-/// The timeout that README.md advises for a call, if every host answers in 20 ms, or 100 ms if that's more.
-fn advised_timeout(call: Call, _on_its_thread: &[Call]) -> Micros {
-    Micros::from_millis(100).max(Micros(20_000 + 100 * call.requests() as i64))
-}
-
-/// Makes the calls at once on this thread, and returns how many answers they lost.
+/// Makes the calls at once on this thread, with the timeout that README.md advises for hosts that answer in
+/// 20 ms. Returns how many answers they lost.
 fn lost_on_one_thread(calls: &[Call]) -> usize {
     let feed = SteadyFeed::new(Duration::from_millis(20));
-    let timeouts: Vec<_> = calls.iter().map(|&call| advised_timeout(call, calls)).collect();
-    let results =
-        alone(|| run_all(calls.iter().zip(timeouts).map(|(call, timeout)| call.make(timeout, &feed))));
+    let calls_and_requests = calls.len() + calls.iter().map(|call| call.requests()).sum::<usize>();
+    let timeout = Micros(20_000 + 100 * calls_and_requests as i64);
+    let results = alone(|| run_all(calls.iter().map(|call| call.make(timeout, &feed))));
     results.into_iter().map(|lost| lost.expect("it ended with an error")).sum()
 }
 
