@@ -134,6 +134,7 @@ fn can_all_wait(calls: &[Call]) -> bool {
 }
 
 #[test]
+#[ignore = "slow/mixes.sh runs it"]
 fn any_mix_of_calls_within_the_limit_can_wait_at_once() {
     let mut kinds = Vec::new();
     for call in [Call::at(1), Call::at(1).with_backups(), Call::at(3), Call::at(8).with_backups()] {
@@ -164,6 +165,7 @@ fn with_the_advised_timeout_a_call_loses_nothing_beside_the_largest_portfolio() 
 }
 
 #[test]
+#[ignore = "slow/mixes.sh runs it"]
 fn with_the_advised_timeout_no_mix_of_calls_on_one_thread_loses_an_answer() {
     let (tiny, backed_up) = (Call::at(1), Call::at(2).with_backups());
     let mixes = [
