@@ -141,6 +141,8 @@ fn ten_thousand_holdings_can_wait_for_both_of_a_venues_hosts() {
     let feed = CountingFeed::default();
     let valuation = value_despite_silence(&long_one_of_each(10_000), &[venue_with_backup("SILENT")], &feed);
     assert_eq!((feed.0.load(SeqCst), valuation.unmarked.len()), (20_000, 10_000));
+    let silent = [FailingBackup { venue: "SILENT".into(), reason: Reason::TimedOut }];
+    assert!(valuation.holdings.iter().all(|holding| holding.view.failing_backups == silent));
 }
 
 #[test]
