@@ -1,7 +1,7 @@
 # Notes
 
 ## Open questions
-None.
+- **Is it acceptable that the advised threads only fit up to about 6,000 requests?** You accepted 10,000, when the advice was a thread for each holding. Rule 12 needs two, since any symbol may hang, and each that does keeps two. A larger portfolio with a feed that blocks has to use fewer, and then enough symbols that hang at one host can time out its others.
 
 ## Rules that must always hold
 1. A quote that's older than my limit never sets a price, adds to a size or puts its venue at the best price.
@@ -25,7 +25,7 @@ None.
 - A quote whose age is exactly the limit is fresh.
 - A venue may quote one side or neither. It isn't listed as left out for that, and a backup's quote with neither side still puts its venue on its backup.
 - A feed that returns an error is listed as unavailable, with the error's text. One that panics is listed as unavailable too, unless it had already timed out.
-- A panic in waking a call is caught, and isn't passed on to anyone. That call only goes on if its executor polls it again.
+- A panic in waking a call is caught, and isn't passed on to anyone. That call only goes on if its executor polls it again. Until it's polled or dropped, it's still under way, and its requests keep their threads and count toward the limits.
 - One bad side spoils the whole quote.
 - Venues are told apart by their exact names. Several may share a host. A backup may even be its venue's main host, which is then asked twice, and has one set of threads under `OnThreads`.
 - An empty list of venues gives an empty market, and isn't an error.

@@ -59,3 +59,6 @@ README.md or NOTES.md allows each of these, and each was seen.
 12. **A main quote that's crossed with itself beats a sane backup.** A bid of 150 with an offer of 50 marked 10 shares at 1,500, where every other host bid 100. The symbol is listed as crossed.
 13. **Two spellings use the same shares twice.** Venues "V0" and "V0 " at one host doubled the size. With a feed that ignores case, 10 "ACME" and 10 "acme" both sold into one bid for 10, with nothing uncovered.
 14. **A large portfolio can empty another call's view on the same thread.** Beside each of ten 20,000-request valuations, a `best_bid_offer` with a 100 ms timeout lost all three of its healthy venues. With 250 ms it lost none.
+
+## Since these reviews
+Both bugs are mended, the second by a truer limit in README.md. So are gaps 2 and 9, and README.md's rule for the timeout now covers gap 14. The owner has accepted gap 1, and the other gaps stay as they are.
