@@ -91,17 +91,19 @@ struct Counts {
 
 /// Answers for FINE at once. Any other request blocks until the test ends it, oldest first for each target.
 #[derive(Clone, Default)]
-struct Stalls(Arc<(Mutex<HashMap<[String; 2], Counts>>, Condvar)>);
+struct Stalls {
+    counts: Arc<Mutex<HashMap<[String; 2], Counts>>>,
+    changed: Arc<Condvar>,
+}
 
 impl Feed for Stalls {
     async fn latest(&self, _: String, host: String, symbol: String) -> Result<FeedLatest, BoxError> {
         if symbol != "FINE" {
-            let ((counts, changed), target) = (&*self.0, [host, symbol]);
-            let mut counts = counts.lock().unwrap();
+            let (mut counts, target) = (self.counts.lock().unwrap(), [host, symbol]);
             let own = counts.entry(target.clone()).or_default();
             own.asked += 1;
             let number = own.asked;
-            drop(changed.wait_while(counts, |counts| counts[&target].ended < number));
+            drop(self.changed.wait_while(counts, |counts| counts[&target].ended < number));
         }
         bidding_100()
     }
@@ -109,12 +111,12 @@ impl Feed for Stalls {
 
 impl Stalls {
     fn with_counts<T>(&self, (host, symbol): Target, code: impl FnOnce(&mut Counts) -> T) -> T {
-        code(self.0 .0.lock().unwrap().entry([host.into(), symbol.into()]).or_default())
+        code(self.counts.lock().unwrap().entry([host.into(), symbol.into()]).or_default())
     }
 
     fn end(&self, target: Target, requests: usize) {
         self.with_counts(target, |counts| counts.ended += requests);
-        self.0 .1.notify_all();
+        self.changed.notify_all();
     }
 
     /// How many requests for the target are blocked, once that's at least `expected` or it never will be.
