@@ -156,7 +156,7 @@ fn reason_after_waiting(age: Duration, has_silent_neighbor: Bool) -> Reason? {
   reason
 }
 
-// Rule 1 comes before rule 6, but only for a quote that has less than the timeout to spare.
+// By rule 7 in NOTES.md, a silent venue only costs a quote that has less than the timeout to spare.
 test reason_after_waiting {
   600ms, false      => none
   1s, false         => none

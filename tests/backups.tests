@@ -192,7 +192,7 @@ test "a main quote that goes stale while another venue is awaited gives way to i
   expect view.on_backup == [Fallback { venue: "B", reason: :stale(2.15s) }]
 }
 
-// Rule 6 in NOTES.md allows for this.
+// Rule 7 in NOTES.md allows for this.
 test "waiting for a silent backup ages its main quote like any other" {
   expect view_of(Script { ..b_main, age: 1.75s }, silent).bid == from_main
   expect view_of(Script { ..b_main, age: 1.9s }, silent).excluded
