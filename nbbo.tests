@@ -1,43 +1,24 @@
 import sim
 import ./src/book { Best }
 import ./src/consolidation { Exclusion }
-import ./src/feed { Level, Quote }
 import ./src/screening { Reason }
+import ./tests/helpers { FakeFeed, Script, at_main, fake_feed, level, numbered_names, venues_named }
 
-// How a fake venue behaves. It blocks the thread for `blocks`, and then waits for `delay`. It makes
-// its quote `age` before it answers.
-data Script {
-  name: Text,
+// Bids for 100 shares, and offers 200.
+fn quoting(
   bid: Int,
   offer: Int,
   blocks: Duration = 0s,
   delay: Duration = 0s,
   age: Duration = 0s,
+) -> Script {
+  Script { bid: level(bid, 100), offer: level(offer, 200), blocks, delay, age }
 }
 
-type FakeFeed { scripts: List<Script> }
-
-FakeFeed is Feed {
-  fn latest(self, venue: Str, _host: Str, _symbol: Str) -> Feed.latest {
-    script =
-      @scripts.first_where(each => each.name == venue) else return :unavailable("unknown venue")
-    if script.blocks > 0s { Timer.block_core(script.blocks) }
-    if script.delay > 0s and tasks.sleep(script.delay) is not :woke { return :canceled }
-    :quote(Quote {
-      bid: Level { price: script.bid, size: 100 },
-      offer: Level { price: script.offer, size: 200 },
-      unix_micros: (Clock.now() - script.age).micros(),
-    })
-  }
-}
-
-fn venues_named(names: [Text]) -> List<Venue> {
-  names.map(name => Venue { name, host: "{name}.example" })
-}
-
-fn view_of(scripts: [Script], max_age: Duration = 2s, timeout: Duration = 500ms) -> Nbbo {
-  with Feed = FakeFeed { scripts } {
-    best_bid_offer("ACME", venues_named(scripts.map(script => script.name)), max_age, timeout)
+// Each script comes with its venue's name.
+fn view_of(scripts: [(Text, Script)], max_age: Duration = 2s, timeout: Duration = 500ms) -> Nbbo {
+  with Feed = fake_feed(scripts.map(((name, script)) => (at_main(name), script))) {
+    best_bid_offer("ACME", venues_named(scripts.map(((name, _)) => name)), max_age, timeout)
   }
 }
 
@@ -45,9 +26,9 @@ test "the venues are asked at once, and named in the order they were given" {
   sim.set_max_delay(0ms)
   started = Clock.now()
   view = view_of([
-    Script { name: "ARCA", bid: 100, offer: 103, delay: 400ms },
-    Script { name: "BATS", bid: 99, offer: 102, delay: 300ms },
-    Script { name: "IEX", bid: 100, offer: 104, delay: 200ms },
+    ("ARCA", quoting(100, 103, delay: 400ms)),
+    ("BATS", quoting(99, 102, delay: 300ms)),
+    ("IEX", quoting(100, 104, delay: 200ms)),
   ])
 
   expect view == Nbbo {
@@ -65,8 +46,8 @@ test "a slow venue costs only itself and the timeout" {
   sim.set_max_delay(0ms)
   started = Clock.now()
   view = view_of([
-    Script { name: "ARCA", bid: 105, offer: 106, delay: each(501ms, 1h) },
-    Script { name: "IEX", bid: 100, offer: 101, delay: 499ms },
+    ("ARCA", quoting(105, 106, delay: each(501ms, 1h))),
+    ("IEX", quoting(100, 101, delay: 499ms)),
   ])
 
   expect Clock.now() - started == 500ms
@@ -78,9 +59,9 @@ test "the wait is as long as the caller's timeout, however short or long that is
   sim.set_max_delay(0ms)
   timeout = each(2ms, 999ms, 1.5s, 90s, 100h)
   started = Clock.now()
-  scripts = [
-    Script { name: "ARCA", bid: 105, offer: 106, delay: timeout + 1ms },
-    Script { name: "IEX", bid: 100, offer: 101, delay: timeout - 1ms },
+  scripts: List<(Text, Script)> = [
+    ("ARCA", quoting(105, 106, delay: timeout + 1ms)),
+    ("IEX", quoting(100, 101, delay: timeout - 1ms)),
   ]
 
   view = view_of(scripts, timeout * 2, timeout)
@@ -92,7 +73,7 @@ test "the wait is as long as the caller's timeout, however short or long that is
 test "any number of silent venues cost one timeout between them" {
   sim.set_max_delay(0ms)
   started = Clock.now()
-  view = view_of(List.filled_by(300, i => Script { name: "V{i}", bid: 1, offer: 2, delay: 1h }))
+  view = view_of(numbered_names(300).map(name => (name, quoting(1, 2, delay: 1h))))
   expect Clock.now() - started == 500ms
   expect view.excluded.count(exclusion => exclusion.reason is :timed_out) == 300
 }
@@ -100,9 +81,9 @@ test "any number of silent venues cost one timeout between them" {
 test "a timeout is rounded up to a whole millisecond" {
   sim.set_max_delay(0ms)
   started = Clock.now()
-  scripts = [
-    Script { name: "ARCA", bid: 105, offer: 106, delay: 1h },
-    Script { name: "IEX", bid: 100, offer: 101 },
+  scripts: List<(Text, Script)> = [
+    ("ARCA", quoting(105, 106, delay: 1h)),
+    ("IEX", quoting(100, 101)),
   ]
 
   expect view_of(scripts, timeout: each(1us, 999us)).bid?.venues == ["IEX"]
@@ -111,8 +92,8 @@ test "a timeout is rounded up to a whole millisecond" {
 
 test "a feed that blocks doesn't keep the venues after it from being asked" {
   sim.set_max_delay(0ms)
-  var scripts = ["A", "C"].map(name => Script { name, bid: 100, offer: 101 })
-  scripts.insert(each(0, 1, 2), Script { name: "B", bid: 105, offer: 106, blocks: 250ms })
+  var scripts: List<(Text, Script)> = ["A", "C"].map(name => (name, quoting(100, 101)))
+  scripts.insert(each(0, 1, 2), ("B", quoting(105, 106, blocks: 250ms)))
   view = view_of(scripts, timeout: 100ms)
   expect view.bid == Best { price: 100, size: 200, venues: ["A", "C"] }
   expect view.excluded == [Exclusion { venue: "B", reason: :timed_out }]
@@ -120,10 +101,10 @@ test "a feed that blocks doesn't keep the venues after it from being asked" {
 
 test "a venue that's asked after a feed has blocked still gets its whole timeout" {
   sim.set_max_delay(0ms)
-  scripts = [
-    Script { name: "B", bid: 105, offer: 106, blocks: 250ms },
-    Script { name: "A", bid: 100, offer: 101, delay: 99ms },
-    Script { name: "C", bid: 105, offer: 106, delay: 101ms },
+  scripts: List<(Text, Script)> = [
+    ("B", quoting(105, 106, blocks: 250ms)),
+    ("A", quoting(100, 101, delay: 99ms)),
+    ("C", quoting(105, 106, delay: 101ms)),
   ]
 
   view = view_of(scripts, timeout: 100ms)
@@ -133,10 +114,7 @@ test "a venue that's asked after a feed has blocked still gets its whole timeout
 
 test "a quote can go stale while a slower venue is awaited" {
   sim.set_max_delay(0ms)
-  view = view_of([
-    Script { name: "ARCA", bid: 105, offer: 106, age: 1.9s },
-    Script { name: "IEX", bid: 100, offer: 101, delay: 300ms },
-  ])
+  view = view_of([("ARCA", quoting(105, 106, age: 1.9s)), ("IEX", quoting(100, 101, delay: 300ms))])
 
   expect view.bid?.venues == ["IEX"]
   expect view.excluded == [Exclusion { venue: "ARCA", reason: :stale(2.2s) }]
@@ -145,10 +123,8 @@ test "a quote can go stale while a slower venue is awaited" {
 // Asks for a quote of this age, beside a venue that's silent or alone, and says why it's left out.
 fn reason_after_waiting(age: Duration, has_silent_neighbor: Bool) -> Reason? {
   sim.set_max_delay(0ms)
-  var scripts: List<Script> = [Script { name: "IEX", bid: 100, offer: 101, age }]
-  if has_silent_neighbor {
-    scripts.push(Script { name: "ARCA", bid: 99, offer: 102, delay: 1h })
-  }
+  var scripts: List<(Text, Script)> = [("IEX", quoting(100, 101, age: age))]
+  if has_silent_neighbor { scripts.push(("ARCA", quoting(99, 102, delay: 1h))) }
 
   view = view_of(scripts, max_age: 1s, timeout: 500ms)
   reason = view.excluded.first_where(exclusion => exclusion.venue == "IEX")?.reason
@@ -165,12 +141,11 @@ test reason_after_waiting {
   600ms, true       => :stale(1.1s)
 }
 
-test "a venue with no quote is listed with its feed's explanation"
-    with Feed = FakeFeed { scripts: [] } {
+test "a venue with no quote is listed with its feed's explanation" with Feed = FakeFeed {} {
   view = best_bid_offer("ACME", venues_named(["IEX"]), 2s, 500ms)
   expect Feed.latest(venue: "IEX", host: "IEX.example", symbol: "ACME") called
   expect view.market == :empty
-  expect view.excluded == [Exclusion { venue: "IEX", reason: :unavailable("unknown venue") }]
+  expect view.excluded == [Exclusion { venue: "IEX", reason: :unavailable("not listed") }]
 }
 
 test "no venues make an empty market" {
@@ -178,7 +153,7 @@ test "no venues make an empty market" {
   expect view.market == :empty and view.excluded.is_empty()
 }
 
-test "a bad request is refused before any feed is asked" with Feed = FakeFeed { scripts: [] } {
+test "a bad request is refused before any feed is asked" with Feed = FakeFeed {} {
   repeated = venues_named(["IEX", "ARCA", "IEX"])
   expect best_bid_offer("ACME", repeated, 2s, 1s) fails :duplicate_venue("IEX")
 
@@ -188,7 +163,7 @@ test "a bad request is refused before any feed is asked" with Feed = FakeFeed { 
   expect Feed.latest never called
 }
 
-test "a refusal names the first venue that's repeated" with Feed = FakeFeed { scripts: [] } {
+test "a refusal names the first venue that's repeated" with Feed = FakeFeed {} {
   venues = venues_named(["ARCA", "BATS", "IEX", "IEX", "BATS", "NYSE"])
   expect best_bid_offer("ACME", venues, 2s, 1s) fails :duplicate_venue("IEX")
 }
@@ -202,16 +177,17 @@ test "each refusal says what's wrong" {
 
 test "names that differ only in case or spacing are different venues" {
   names: List<Text> = ["IEX", "iex", "IEX "]
-  expect view_of(names.map(name => Script { name, bid: 100, offer: 101 })).bid?.venues == names
+  expect view_of(names.map(name => (name, quoting(100, 101)))).bid?.venues == names
 }
 
-test "venues may share a host" with Feed = FakeFeed { scripts: [] } {
+test "venues may share a host" with Feed = FakeFeed {} {
   venues = ["ARCA", "IEX"].map(name => Venue { name, host: "vendor.example" })
   expect best_bid_offer("ACME", venues, 2s, 1s) succeeds
 }
 
 test "whatever goes wrong, each venue is either counted once or listed as left out" {
-  scripts = ["ARCA", "BATS", "IEX"].map(name => Script { name, bid: 100, offer: 100, delay: 10ms })
+  scripts: List<(Text, Script)> =
+    ["ARCA", "BATS", "IEX"].map(name => (name, quoting(100, 100, delay: 10ms)))
   simulate(() => {
     view = view_of(scripts)
     counted = view.bid?.venues else []
@@ -231,19 +207,13 @@ test "a venue's fate depends only on its own feed and on how long the call waite
   samples: List<Sample>,
 ) {
   sim.set_max_delay(0ms)
-  var names = List<Text>(), scripts = List<Script>(), waited = 0s
+  names = numbered_names(samples.size)
+  var fake = FakeFeed {}, waited = 0s
   for index, sample in samples {
-    names.push("V{index}")
     if sample.is_down { continue }
     delay = sample.delay * 100ms
-    scripts.push(Script {
-      name: "V{index}",
-      bid: sample.bid,
-      offer: 9,
-      delay,
-      age: sample.age * 100ms,
-    })
-
+    age = sample.age * 100ms
+    fake.scripts[at_main(names[index])] = quoting(sample.bid, 9, delay: delay, age: age)
     waited = max(waited, min(delay, 450ms))
   }
 
@@ -252,7 +222,7 @@ test "a venue's fate depends only on its own feed and on how long the call waite
     venue = names[index]
     age = (sample.age - sample.delay) * 100ms + waited
     if sample.is_down {
-      excluded.push(Exclusion { venue, reason: :unavailable("unknown venue") })
+      excluded.push(Exclusion { venue, reason: :unavailable("not listed") })
     } else if sample.delay * 100ms > 450ms {
       excluded.push(Exclusion { venue, reason: :timed_out })
     } else if age > 1s {
@@ -264,7 +234,7 @@ test "a venue's fate depends only on its own feed and on how long the call waite
   }
 
   started = Clock.now()
-  view = with Feed = FakeFeed { scripts } { best_bid_offer("ACME", venues_named(names), 1s, 450ms) }
+  view = with Feed = fake { best_bid_offer("ACME", venues_named(names), 1s, 450ms) }
   expect view.as_of == started + waited and Clock.now() == view.as_of
   expect view.excluded == excluded
   expect view.bid?.price == best_bid

@@ -1,3 +1,4 @@
+import ../tests/helpers { level }
 import ./feed { Level }
 
 const now = Moment.from_seconds(1_800_000_000)
@@ -5,8 +6,6 @@ const now = Moment.from_seconds(1_800_000_000)
 fn quoting(venue: Str, bid: Level?, offer: Level?, age: Duration = 0s) -> Reply {
   Reply { venue, main: :quote(Quote { bid, offer, unix_micros: (now - age).micros() }) }
 }
-
-fn level(price: Int, size: Int) -> Level { Level { price, size } }
 
 test "a stale quote neither sets a price nor adds to a size" {
   replies = [

@@ -1,62 +1,32 @@
-// Tests venues that have a backup host, starting with the cases in their ticket.
+// Tests venues that have a backup host.
 
 import sim
-import tasks
 import ../nbbo { best_bid_offer, value_portfolio }
 import ../src/book { Best }
 import ../src/consolidation { Exclusion, FailingBackup, Fallback, Nbbo }
 import ../src/exits { Fill }
-import ../src/feed { Feed, Level, Quote, Venue }
+import ../src/feed { Feed, Venue }
 import ../src/netting { Position }
-
-// How a fake host answers for one symbol. It blocks the thread for `blocks`, and then waits for
-// `delay`. It makes its quote `age` before it answers.
-data Script {
-  bid: Level? = none,
-  offer: Level? = none,
-  blocks: Duration = 0s,
-  delay: Duration = 0s,
-  age: Duration = 0s,
-  is_down: Bool = false,
+import ./helpers {
+  FakeFeed, Request, Script, at_backup, at_main, down, fake_feed, level, long_one_of_each,
+  numbered_names, silent, venues_named,
 }
 
-// Its scripts are by host and symbol. Anything else is down.
-type FakeFeed { scripts: Map<(Text, Text), Script> }
-
-FakeFeed is Feed {
-  fn latest(self, _venue: Str, host: Str, symbol: Str) -> Feed.latest {
-    script = @scripts.get((host, symbol)) else return :unavailable("down")
-    if script.blocks > 0s { Timer.block_core(script.blocks) }
-    if script.delay > 0s and tasks.sleep(script.delay) is not :woke { return :canceled }
-    if script.is_down { return :unavailable("down") }
-    unix_micros = (Clock.now() - script.age).micros()
-    :quote(Quote { bid: script.bid, offer: script.offer, unix_micros })
-  }
-}
-
-fn level(price: Int, size: Int) -> Level { Level { price, size } }
-
-const venues: List<Venue> = [
-  Venue { name: "A", host: "a" },
-  Venue { name: "B", host: "b", backup: "b2" },
-  Venue { name: "C", host: "c" },
-]
+const venues = venues_named(["A", "B", "C"], with_backups: ["B"])
 
 const b_main = Script { bid: level(101, 100), offer: level(104, 500) }
 const b_backup = Script { bid: level(102, 80), offer: level(105, 60) }
-const down = Script { is_down: true }
-const silent = Script { delay: 1h }
 
-// The ticket's quotes, with these for ACME at B's two hosts.
+// `main` and `backup` are for ACME at B's two hosts.
 fn usual_feed(main: Script = b_main, backup: Script = b_backup) -> FakeFeed {
-  var scripts = Map<(Text, Text), Script>()
-  scripts[("a", "ACME")] = Script { bid: level(100, 300), offer: level(103, 200) }
-  scripts[("b", "ACME")] = main
-  scripts[("b2", "ACME")] = backup
-  scripts[("c", "ACME")] = Script { bid: level(100, 400), offer: level(103, 100) }
-  scripts[("b", "BOLT")] = Script { bid: level(20, 10) }
-  scripts[("b2", "BOLT")] = Script { bid: level(21, 10) }
-  FakeFeed { scripts }
+  fake_feed([
+    (at_main("A"), Script { bid: level(100, 300), offer: level(103, 200) }),
+    (at_main("B"), main),
+    (at_backup("B"), backup),
+    (at_main("C"), Script { bid: level(100, 400), offer: level(103, 100) }),
+    (at_main("B", "BOLT"), Script { bid: level(20, 10) }),
+    (at_backup("B", "BOLT"), Script { bid: level(21, 10) }),
+  ])
 }
 
 with Feed = usual_feed()
@@ -124,21 +94,12 @@ test "in a portfolio, a venue falls back for each symbol by itself" with Feed = 
   expect bolt.mark == 200 and bolt.exit.cash == 200 and bolt.view.on_backup.is_empty()
 }
 
-fn long_one_of_each(count: Size) -> List<Position> {
-  List.filled_by(count, i => Position { symbol: "S{i}", shares: 1 })
-}
-
-fn backed_up_venues(count: Size) -> List<Venue> {
-  List.filled_by(count, i => Venue { name: "V{i}", host: "main {i}", backup: "backup {i}" })
-}
-
 test "each backup counts as one more venue toward the 20,000 requests" {
-  expect value_portfolio(
-    long_one_of_each(1_251),
-    backed_up_venues(8),
-    10s,
-    2s,
-  ) fails :too_many_requests(1_251, 16)
+  eight = venues_named(numbered_names(8), with_backups: numbered_names(8))
+  expect value_portfolio(long_one_of_each(1_251), eight, 10s, 2s) fails :too_many_requests(
+    1_251,
+    16,
+  )
   expect value_portfolio(long_one_of_each(5_001), venues, 10s, 2s) fails :too_many_requests(
     5_001,
     4,
@@ -149,13 +110,14 @@ test "each backup counts as one more venue toward the 20,000 requests" {
 test "each host is asked once, under its venue's name" with Feed = usual_feed(each(b_main, down)) {
   _ = best_bid_offer("ACME", venues, 2s, 250ms)
   expect Feed.latest.calls.size == 4
-  for (venue, host) in [("A", "a"), ("B", "b"), ("B", "b2"), ("C", "c")] {
-    expect Feed.latest(venue, host, "ACME") called
+  for request in [at_main("A"), at_main("B"), at_backup("B"), at_main("C")] {
+    expect Feed.latest(request.venue, request.host, "ACME") called
   }
 }
 
 test "a backup that's also the main host is asked twice, but counted once" {
-  view = best_bid_offer("ACME", [Venue { name: "B", host: "b", backup: "b" }], 2s, 250ms)
+  host = at_main("B").host
+  view = best_bid_offer("ACME", [Venue { name: "B", host, backup: host }], 2s, 250ms)
   expect Feed.latest.calls.size == 2 and view.bid == from_main and view.on_backup.is_empty()
 }
 
@@ -177,16 +139,10 @@ test "a main host that answers in time counts, though its backup is quicker or s
   expect view.bid == from_main and view.excluded.is_empty() and view.on_backup.is_empty()
 }
 
-test "a view shows that a backup is failing before it's needed" {
-  healthy = view_of(b_main)
-  view = view_of(b_main, each(down, silent))
-  expect Nbbo { ..view, as_of: healthy.as_of } != healthy
-}
-
 test "a main quote that goes stale while another venue is awaited gives way to its backup" {
   sim.set_max_delay(0ms)
   var fake = usual_feed(Script { ..b_main, age: 1.9s })
-  fake.scripts[("c", "ACME")] = silent
+  fake.scripts[at_main("C")] = silent
   view = with Feed = fake { best_bid_offer("ACME", venues, 2s, 250ms) }
   expect view.bid == from_backup
   expect view.on_backup == [Fallback { venue: "B", reason: :stale(2.15s) }]
@@ -218,25 +174,23 @@ test "whatever goes wrong, a venue's prices are all from the host that the view 
   })
 }
 
-const two_backups: List<Venue> = [
-  Venue { name: "A", host: "a" },
-  Venue { name: "B", host: "b", backup: "b2" },
-  Venue { name: "C", host: "c", backup: "c2" },
-]
+const two_backups = venues_named(["A", "B", "C"], with_backups: ["B", "C"])
 
-// Every host bids 100 for 10 shares of ACME and of BOLT, apart from these scripts for ACME.
-fn even_feed(changes: [(Text, Script)]) -> FakeFeed {
-  var scripts = Map<(Text, Text), Script>()
-  for host in ["a", "b", "b2", "c", "c2"] {
-    for symbol in ["ACME", "BOLT"] { scripts[(host, symbol)] = Script { bid: level(100, 10) } }
+// Every host bids 100 for 10 shares of ACME and of BOLT, apart from these changes.
+fn even_feed(changes: [(Request, Script)]) -> FakeFeed {
+  var scripts = List<(Request, Script)>()
+  for venue in two_backups {
+    for symbol in ["ACME", "BOLT"] {
+      scripts.push((at_main(venue.name, symbol), Script { bid: level(100, 10) }))
+      scripts.push((at_backup(venue.name, symbol), Script { bid: level(100, 10) }))
+    }
   }
 
-  for (host, script) in changes { scripts[(host, "ACME")] = script }
-  FakeFeed { scripts }
+  fake_feed(scripts + changes)
 }
 
 test "failing backups are listed in order, with their own reasons, though none is needed"
-    with Feed = even_feed([("b2", silent), ("c2", down)]) {
+    with Feed = even_feed([(at_backup("B"), silent), (at_backup("C"), down)]) {
   sim.set_max_delay(0ms)
   view = best_bid_offer("ACME", two_backups, 2s, 250ms)
   expect view.bid == Best { price: 100, size: 30, venues: ["A", "B", "C"] }
@@ -248,13 +202,14 @@ test "failing backups are listed in order, with their own reasons, though none i
 }
 
 test "a healthy backup isn't listed, even if its quote has neither side"
-    with Feed = even_feed([("b2", each(b_backup, Script {}))]) {
+    with Feed = even_feed([(at_backup("B"), each(b_backup, Script {}))]) {
   sim.set_max_delay(0ms)
   expect best_bid_offer("ACME", two_backups, 2s, 250ms).failing_backups.is_empty()
 }
 
 test "in a portfolio, a backup is listed as failing for each symbol by itself"
-    with Feed = even_feed([("b", down), ("b2", Script { bid: level(100, 10), age: 5s })]) {
+    with Feed =
+      even_feed([(at_main("B"), down), (at_backup("B"), Script { bid: level(100, 10), age: 5s })]) {
   sim.set_max_delay(0ms)
   positions = ["ACME", "BOLT"].map(symbol => Position { symbol, shares: 30 })
   valuation = value_portfolio(positions, two_backups, 2s, 250ms)
@@ -269,7 +224,7 @@ test "in a portfolio, a backup is listed as failing for each symbol by itself"
 }
 
 test "a backup's quote that goes stale while another host is awaited is listed"
-    with Feed = even_feed([("a", silent), ("b2", Script { age: 1.9s })]) {
+    with Feed = even_feed([(at_main("A"), silent), (at_backup("B"), Script { age: 1.9s })]) {
   sim.set_max_delay(0ms)
   expect best_bid_offer("ACME", two_backups, 2s, 250ms).failing_backups
     == [FailingBackup { venue: "B", reason: :stale(2.15s) }]
