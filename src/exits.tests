@@ -1,10 +1,10 @@
+import ../tests/helpers { fill }
+
 const entries: List<Entry> = [
   Entry { venue: "C", price: 100, size: 300 },
   Entry { venue: "B", price: 101, size: 100 },
   Entry { venue: "A", price: 100, size: 400 },
 ]
-
-fn fill(venue: Str, shares: Int, price: Int) -> Fill { Fill { venue, price, shares } }
 
 test "selling takes the highest bid first, and then venues in the order given" {
   expect sweep(:bid, entries, 500) == Exit {

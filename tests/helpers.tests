@@ -1,6 +1,7 @@
 // The fake feed that the tests share, and short ways to write their inputs.
 
 import tasks
+import ../src/exits { Fill }
 import ../src/feed { Feed, Level, Quote, Venue }
 import ../src/netting { Position }
 
@@ -62,7 +63,9 @@ pub fn venues_named(names: [Text], with_backups: [Text] = []) -> List<Venue> {
 pub fn numbered_names(count: Size) -> List<Text> { List.filled_by(count, i => "V{i}") }
 
 pub fn long_one_of_each(count: Size) -> List<Position> {
-  List.filled_by(count, i => Position { symbol: "S{i}", shares: 1 })
+  List.filled_by(count, i => position("S{i}", 1))
 }
 
 pub fn level(price: Int, size: Int) -> Level { Level { price, size } }
+pub fn position(symbol: Str, shares: Int) -> Position { Position { symbol, shares } }
+pub fn fill(venue: Str, shares: Int, price: Int) -> Fill { Fill { venue, price, shares } }
