@@ -2,7 +2,9 @@ import sim
 import ./src/book { Best }
 import ./src/consolidation { Exclusion }
 import ./src/screening { Reason }
-import ./tests/helpers { FakeFeed, Script, at_main, fake_feed, level, numbered_names, venues_named }
+import ./tests/helpers {
+  FakeFeed, Script, at_main, fake_feed, level, numbered_names, silent, venues_named,
+}
 
 // Bids for 100 shares, and offers 200.
 fn quoting(
@@ -88,6 +90,14 @@ test "a timeout is rounded up to a whole millisecond" {
 
   expect view_of(scripts, timeout: each(1us, 999us)).bid?.venues == ["IEX"]
   expect Clock.now() - started == 1ms
+}
+
+test "a timeout is compared with the limit before it's rounded up" {
+  sim.set_max_delay(0ms)
+  view = view_of([("A", Script { bid: level(100, 10) }), ("B", silent)], 900us, 100us)
+  expect view.market == :empty
+  expect view.excluded
+    == [Exclusion { venue: "A", reason: :stale(1ms) }, Exclusion { venue: "B", reason: :timed_out }]
 }
 
 test "a feed that blocks doesn't keep the venues after it from being asked" {

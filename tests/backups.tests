@@ -4,12 +4,11 @@ import sim
 import ../nbbo { best_bid_offer, value_portfolio }
 import ../src/book { Best }
 import ../src/consolidation { Exclusion, FailingBackup, Fallback, Nbbo }
-import ../src/exits { Fill }
+import ../src/exits { Exit }
 import ../src/feed { Feed, Venue }
-import ../src/netting { Position }
 import ./helpers {
-  FakeFeed, Request, Script, at_backup, at_main, down, fake_feed, level, long_one_of_each,
-  numbered_names, silent, venues_named,
+  FakeFeed, Request, Script, at_backup, at_main, down, fake_feed, fill, level, long_one_of_each,
+  numbered_names, position, silent, venues_named,
 }
 
 const venues = venues_named(["A", "B", "C"], with_backups: ["B"])
@@ -35,7 +34,7 @@ with Feed = usual_feed()
 fn view_of(main: Script, backup: Script = b_backup) -> Nbbo {
   sim.set_max_delay(0ms)
   with Feed = usual_feed(main, backup) {
-    valuation = value_portfolio([Position { symbol: "ACME", shares: 1 }], venues, 2s, 250ms)
+    valuation = value_portfolio([position("ACME", 1)], venues, 2s, 250ms)
     view = best_bid_offer("ACME", venues, 2s, 250ms)
     expect view.offer == Best { price: 103, size: 300, venues: ["A", "C"] }
     expect view.market == :normal
@@ -77,18 +76,14 @@ test "a side that the main quote lacks isn't filled in from the backup" {
 }
 
 test "in a portfolio, a venue falls back for each symbol by itself" with Feed = usual_feed(down) {
-  positions = [Position { symbol: "ACME", shares: 500 }, Position { symbol: "BOLT", shares: 10 }]
+  positions = [position("ACME", 500), position("BOLT", 10)]
   valuation = value_portfolio(positions, venues, 2s, 250ms)
   expect valuation.total_mark == 51_200 and valuation.total_cash == 50_360
 
   acme = valuation.holdings[0]
   expect acme.mark == 51_000 and acme.exit.cash == 50_160
   expect acme.view.on_backup == [Fallback { venue: "B", reason: :unavailable("down") }]
-  expect acme.exit.fills == [
-    Fill { venue: "B", price: 102, shares: 80 },
-    Fill { venue: "A", price: 100, shares: 300 },
-    Fill { venue: "C", price: 100, shares: 120 },
-  ]
+  expect acme.exit.fills == [fill("B", 80, 102), fill("A", 300, 100), fill("C", 120, 100)]
 
   bolt = valuation.holdings[1]
   expect bolt.mark == 200 and bolt.exit.cash == 200 and bolt.view.on_backup.is_empty()
@@ -211,7 +206,7 @@ test "in a portfolio, a backup is listed as failing for each symbol by itself"
     with Feed =
       even_feed([(at_main("B"), down), (at_backup("B"), Script { bid: level(100, 10), age: 5s })]) {
   sim.set_max_delay(0ms)
-  positions = ["ACME", "BOLT"].map(symbol => Position { symbol, shares: 30 })
+  positions = ["ACME", "BOLT"].map(symbol => position(symbol, 30))
   valuation = value_portfolio(positions, two_backups, 2s, 250ms)
 
   acme = valuation.holdings[0]
@@ -228,4 +223,29 @@ test "a backup's quote that goes stale while another host is awaited is listed"
   sim.set_max_delay(0ms)
   expect best_bid_offer("ACME", two_backups, 2s, 250ms).failing_backups
     == [FailingBackup { venue: "B", reason: :stale(2.15s) }]
+}
+
+test "a main quote that's crossed with itself is used, and not its backup's"
+    with Feed = even_feed([(at_main("A"), Script { bid: level(150, 10), offer: level(50, 10) })]) {
+  sim.set_max_delay(0ms)
+  a_and_b = venues_named(["A", "B"], with_backups: ["A"])
+  valuation = value_portfolio([position("ACME", 15)], a_and_b, 2s, 250ms)
+  acme = valuation.holdings[0]
+  expect acme.mark == 2_250
+  expect acme.exit
+    == Exit { fills: [fill("A", 10, 150), fill("B", 5, 100)], cash: 2_000, uncovered: 0 }
+  expect valuation.crossed == ["ACME"] and acme.view.on_backup.is_empty()
+}
+
+test "a holding that nets to zero still lists a failing backup in its view"
+    with Feed = even_feed([(at_backup("A"), down)]) {
+  sim.set_max_delay(0ms)
+  positions = [position("ACME", 10), position("ACME", -10)]
+  valuation = value_portfolio(positions, venues_named(["A"], with_backups: ["A"]), 2s, 250ms)
+  acme = valuation.holdings[0]
+  expect acme.shares == 0 and acme.mark == 0
+  expect acme.exit == Exit { fills: [], cash: 0, uncovered: 0 }
+  expect (valuation.unmarked + valuation.uncovered + valuation.crossed).is_empty()
+  expect acme.view.bid == Best { price: 100, size: 10, venues: ["A"] }
+  expect acme.view.failing_backups == [FailingBackup { venue: "A", reason: :unavailable("down") }]
 }
