@@ -1,12 +1,9 @@
-//! Simulated quote feeds for the demo and the tests. A real `Feed` would connect to each host.
+//! A simulated quote feed for the demo. A real `Feed` would connect to each host.
 
 use nbbo::{stet::BoxError, Feed, FeedLatest, Level, Quote, Venue};
 use std::collections::BTreeMap;
-use std::future::{poll_fn, Future};
-use std::pin::Pin;
-use std::sync::atomic::{AtomicBool, Ordering::SeqCst};
-use std::sync::{mpsc, Arc, Mutex, PoisonError};
-use std::task::{Context, Poll, Wake, Waker};
+use std::future::poll_fn;
+use std::task::Poll;
 use std::thread;
 use std::time::{Duration, Instant, SystemTime, UNIX_EPOCH};
 
@@ -41,47 +38,8 @@ impl Feed for SimulatedFeed {
     }
 }
 
-/// Bids 100 for 10 shares at every host, after the same delay. One thread wakes all of its requests, as an
-/// async runtime's timer does.
-pub struct SteadyFeed {
-    delay: Duration,
-    timer: mpsc::Sender<(Instant, Waker)>,
-}
-
-impl SteadyFeed {
-    pub fn new(delay: Duration) -> Self {
-        let (timer, alarms) = mpsc::channel::<(Instant, Waker)>();
-        thread::spawn(move || {
-            for (deadline, waker) in alarms {
-                thread::sleep(deadline.saturating_duration_since(Instant::now()));
-                waker.wake();
-            }
-        });
-        Self { delay, timer }
-    }
-}
-
-impl Feed for SteadyFeed {
-    async fn latest(&self, _: String, _: String, _: String) -> Result<FeedLatest, BoxError> {
-        let deadline = Instant::now() + self.delay;
-        poll_fn(|context| {
-            if Instant::now() >= deadline {
-                return Poll::Ready(Ok(quote((100, 10), (101, 10), Duration::ZERO)));
-            }
-            self.timer.send((deadline, context.waker().clone()))?;
-            Poll::Pending
-        })
-        .await
-    }
-}
-
 pub fn venue(name: &str) -> Venue {
     Venue { name: name.into(), host: format!("{}.example", name.to_lowercase()), backup: None }
-}
-
-pub fn venue_with_backup(name: &str) -> Venue {
-    let main = venue(name);
-    Venue { backup: Some(format!("backup.{}", main.host)), ..main }
 }
 
 /// Makes a two-sided quote that's already `age` old. Each side is a price and a size.
@@ -92,31 +50,8 @@ pub fn quote(bid: (i64, i64), offer: (i64, i64), age: Duration) -> FeedLatest {
     FeedLatest::Quote(Quote { bid: level(bid), offer: level(offer), unix_micros })
 }
 
-/// Starts a call, and leaves it waiting. On a busy machine it may yield first, and is then polled again.
-pub fn start<T>(call: impl Future<Output = T>) -> Pin<Box<impl Future<Output = T>>> {
-    struct Woken(AtomicBool);
-    impl Wake for Woken {
-        fn wake(self: Arc<Self>) {
-            self.0.store(true, SeqCst);
-        }
-    }
-
-    let (mut call, woken) = (Box::pin(call), Arc::new(Woken(true.into())));
-    while woken.0.swap(false, SeqCst) {
-        assert!(call.as_mut().poll(&mut Context::from_waker(&woken.clone().into())).is_pending());
-    }
-    call
-}
-
-/// Runs one large test at a time. Two at once could have more requests waiting than a process has room for.
-pub fn alone<T>(work: impl FnOnce() -> T) -> T {
-    static TURN: Mutex<()> = Mutex::new(());
-    let _turn = TURN.lock().unwrap_or_else(PoisonError::into_inner);
-    work()
-}
-
 /// Waits without blocking. It stands in for an async runtime's timer, to avoid a dependency.
-async fn sleep(delay: Duration) {
+pub async fn sleep(delay: Duration) {
     let deadline = Instant::now() + delay;
     poll_fn(|context| {
         let remaining = deadline.saturating_duration_since(Instant::now());

@@ -1,6 +1,8 @@
 //! Tests venues that have a backup host, through the built library.
 
-use desk::{quote, venue, venue_with_backup};
+mod support;
+
+use desk::{quote, venue};
 use nbbo::stet::{block_on, BoxError, Micros};
 use nbbo::*;
 use std::future::pending;
@@ -8,6 +10,7 @@ use std::sync::atomic::{AtomicUsize, Ordering::SeqCst};
 use std::sync::{Arc, RwLock};
 use std::thread;
 use std::time::Duration;
+use support::*;
 
 const MAX_AGE: Micros = Micros::from_secs(600);
 const TIMEOUT: Micros = Micros::from_millis(500);
@@ -47,10 +50,6 @@ fn usual_venues() -> [Venue; 3] {
     [venue("A"), venue_with_backup("B"), venue("C")]
 }
 
-fn best(price: i64, size: i128, venues: &[&str]) -> Option<Best> {
-    Some(Best { price, size, venues: venues.iter().map(|name| name.to_string()).collect() })
-}
-
 #[test]
 fn any_trouble_at_the_main_host_puts_its_venue_on_its_backup() {
     for (symbol, reason) in troubles() {
@@ -77,7 +76,7 @@ fn trouble_at_the_backup_is_listed_and_costs_nothing_but_the_wait() {
 #[test]
 fn a_portfolio_falls_back_for_just_the_symbols_in_trouble() {
     let symbols = troubles().map(|(symbol, _)| symbol).into_iter().chain(["ACME"]);
-    let positions: Vec<_> = symbols.map(|symbol| Position { symbol: symbol.into(), shares: 500 }).collect();
+    let positions: Vec<_> = symbols.map(|symbol| position(symbol, 500)).collect();
     let valuation =
         block_on(value_portfolio(&positions, &usual_venues(), MAX_AGE, TIMEOUT, &TroubledFeed)).unwrap();
 
@@ -141,7 +140,7 @@ fn a_backup_that_hangs_does_not_take_its_main_hosts_threads() {
 fn a_thread_for_each_holding_is_enough_when_the_main_host_hangs_for_all_of_them() {
     let gate = Arc::<Gate>::default();
     let (feed, _closed) = (OnThreads::new(HangsAt("b.example", gate.clone()), 3), gate.lock.write().unwrap());
-    let positions = ["ACME", "BOLT", "CORK"].map(|symbol| Position { symbol: symbol.into(), shares: 500 });
+    let positions = ["ACME", "BOLT", "CORK"].map(|symbol| position(symbol, 500));
     let valuation = block_on(value_portfolio(&positions, &usual_venues(), MAX_AGE, TIMEOUT, &feed)).unwrap();
     assert_eq!((valuation.total_mark, valuation.total_cash), (3 * 51_000, 3 * 50_160));
 }

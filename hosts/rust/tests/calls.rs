@@ -1,14 +1,15 @@
 //! Calls the built library as a risk tool would. These use the real clock, so the margins are wide.
 
+mod support;
+
 use desk::{quote, venue, SimulatedFeed};
 use nbbo::stet::{block_on, BoxError, Error, ErrorKind, Micros};
 use nbbo::*;
-use std::future::{pending, poll_fn, Future};
-use std::pin::pin;
+use std::future::{pending, Future};
 use std::sync::atomic::{AtomicUsize, Ordering::SeqCst};
-use std::task::Poll;
 use std::thread;
 use std::time::{Duration, Instant};
+use support::*;
 
 const FRESH: Duration = Duration::ZERO;
 const HOUR: Duration = Duration::from_secs(3600);
@@ -17,10 +18,6 @@ const TIMEOUT: Micros = Micros::from_secs(60);
 
 fn view_of(feed: &SimulatedFeed) -> Nbbo {
     block_on(best_bid_offer("ACME", feed.venues(), MAX_AGE, TIMEOUT, feed)).unwrap()
-}
-
-fn best(price: i64, size: i128, venues: &[&str]) -> Option<Best> {
-    Some(Best { price, size, venues: venues.iter().map(|name| name.to_string()).collect() })
 }
 
 /// Checks that a venue with this answer doesn't affect a healthy one, and returns why it's left out.
@@ -243,18 +240,9 @@ fn silent_venues_share_one_timeout_and_their_requests_are_dropped() {
 #[test]
 fn dropping_the_call_drops_its_requests() {
     let (feed, venues) = (SilentFeed::default(), numbered_venues(3));
-    {
-        let mut call = pin!(best_bid_offer("ACME", &venues, MAX_AGE, TIMEOUT, &feed));
-        block_on(poll_fn(|context| {
-            assert!(call.as_mut().poll(context).is_pending());
-            if feed.started.load(SeqCst) == 3 {
-                Poll::Ready(())
-            } else {
-                Poll::Pending
-            }
-        }));
-        assert_eq!(feed.dropped.load(SeqCst), 0);
-    }
+    let call = start(best_bid_offer("ACME", &venues, MAX_AGE, TIMEOUT, &feed));
+    assert_eq!((feed.started.load(SeqCst), feed.dropped.load(SeqCst)), (3, 0));
+    drop(call);
     assert_eq!(feed.dropped.load(SeqCst), 3);
 }
 

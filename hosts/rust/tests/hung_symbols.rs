@@ -1,6 +1,8 @@
 //! Tests symbols that hang under `OnThreads`, and are asked for again and again.
 
-use desk::{quote, start, venue};
+mod support;
+
+use desk::{quote, venue};
 use nbbo::stet::{block_on, BoxError, Micros};
 use nbbo::*;
 use std::collections::HashMap;
@@ -9,6 +11,7 @@ use std::sync::atomic::{AtomicUsize, Ordering::SeqCst};
 use std::sync::{Arc, Condvar, Mutex};
 use std::thread;
 use std::time::{Duration, Instant};
+use support::*;
 
 const MAX_AGE: Micros = Micros::from_secs(2);
 const TIMEOUT: Micros = Micros::from_millis(250);
@@ -46,7 +49,7 @@ fn a_symbol_that_hangs_is_the_only_one_unmarked_in_every_valuation() {
     let asked = Arc::<AtomicUsize>::default();
     let slow = SlowForS0 { hang: Duration::from_secs(30), hangs: usize::MAX, asked: asked.clone() };
     let (feed, venues) = (OnThreads::new(slow, 10), [venue("A")]);
-    let positions: Vec<_> = (0..10).map(|at| Position { symbol: format!("S{at}"), shares: 1 }).collect();
+    let positions = long_one_of_each(10);
     for round in 1..=13 {
         let valuation = block_on(value_portfolio(&positions, &venues, MAX_AGE, TIMEOUT, &feed)).unwrap();
         assert_eq!(valuation.unmarked, ["S0"], "valuation {round}");

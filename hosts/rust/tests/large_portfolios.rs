@@ -1,19 +1,18 @@
 //! Values the largest portfolios. These use the real clock, so the margins are wide.
 
-use desk::{alone, quote, venue, venue_with_backup, SimulatedFeed};
+mod support;
+
+use desk::{quote, venue, SimulatedFeed};
 use nbbo::stet::{block_on, BoxError, Error, Micros};
 use nbbo::*;
 use std::future::pending;
 use std::sync::atomic::{AtomicUsize, Ordering::SeqCst};
 use std::thread;
 use std::time::{Duration, Instant};
+use support::*;
 
 const MAX_AGE: Micros = Micros::from_secs(10);
 const TIMEOUT: Micros = Micros::from_secs(2);
-
-fn long_one_of_each(count: usize) -> Vec<Position> {
-    (0..count).map(|number| Position { symbol: format!("S{number}"), shares: 1 }).collect()
-}
 
 /// The last of them is called SILENT.
 fn venues(count: usize) -> Vec<Venue> {
@@ -57,12 +56,12 @@ fn twenty_thousand_requests_take_about_one_timeout_and_no_more_are_allowed() {
     assert_eq!((valuation.total_mark, valuation.total_cash), (125_000, 125_000));
     assert_eq!(feed.0.swap(0, SeqCst), 20_000);
 
-    positions.push(Position { symbol: "S7".into(), shares: 1 });
+    positions.push(position("S7", 1));
     let valuation = value_despite_silence(&positions, &venues, &feed);
     assert_eq!((valuation.total_mark, valuation.total_cash), (125_100, 125_100));
     assert_eq!(feed.0.swap(0, SeqCst), 20_000);
 
-    positions.push(Position { symbol: "NEW".into(), shares: 1 });
+    positions.push(position("NEW", 1));
     let result = block_on(value_portfolio(&positions, &venues, MAX_AGE, TIMEOUT, &feed));
     let Err(Error::Failed(refusal)) = result else { panic!("it wasn't refused") };
     assert_eq!(refusal, BadPortfolio::TooManyRequests { holdings: 1_251, venues: 16 });
@@ -129,7 +128,7 @@ fn eight_venues_can_be_on_their_backups_for_1250_symbols_and_no_more() {
         assert_eq!((&holding.view.on_backup, &holding.view.excluded), (&all_eight, &vec![]));
     }
 
-    positions.push(Position { symbol: "NEW".into(), shares: 1 });
+    positions.push(position("NEW", 1));
     let result = block_on(value_portfolio(&positions, &venues, MAX_AGE, TIMEOUT, &feed));
     let Err(Error::Failed(refusal)) = result else { panic!("it wasn't refused") };
     assert_eq!(refusal, BadPortfolio::TooManyRequests { holdings: 1_251, venues: 16 });

@@ -1,14 +1,15 @@
 //! Tests the figures that README.md gives for calls that are made at once.
 
-use desk::{alone, start, venue, venue_with_backup, SteadyFeed};
+mod support;
+
+use desk::venue;
 use nbbo::stet::{BoxError, Micros};
 use nbbo::*;
-use std::future::{pending, Future};
+use std::future::pending;
 use std::sync::atomic::{AtomicUsize, Ordering::SeqCst};
-use std::sync::{mpsc, Arc};
-use std::task::{Context, Poll, Wake};
 use std::thread;
 use std::time::Duration;
+use support::*;
 
 const MAX_AGE: Micros = Micros::from_secs(30);
 
@@ -54,35 +55,10 @@ impl Call {
         let Some(holdings) = self.holdings else {
             return Some(lost(&best_bid_offer("ACME", &venues, MAX_AGE, timeout, feed).await.ok()?));
         };
-        let positions: Vec<_> =
-            (0..holdings).map(|at| Position { symbol: format!("S{at}"), shares: 1 }).collect();
+        let positions = long_one_of_each(holdings);
         let valuation = value_portfolio(&positions, &venues, MAX_AGE, timeout, feed).await.ok()?;
         Some(valuation.holdings.iter().map(|holding| lost(&holding.view)).sum())
     }
-}
-
-/// Runs the futures at once on this thread, polling each when it's woken, as an executor would.
-fn run_all<T>(futures: impl Iterator<Item = impl Future<Output = T>>) -> Vec<T> {
-    struct Requeue(usize, mpsc::Sender<usize>);
-    impl Wake for Requeue {
-        fn wake(self: Arc<Self>) {
-            _ = self.1.send(self.0);
-        }
-    }
-
-    let mut futures: Vec<_> = futures.map(|future| Some(Box::pin(future))).collect();
-    let ((sender, woken), mut results) = (mpsc::channel(), Vec::new());
-    (0..futures.len()).for_each(|at| sender.send(at).unwrap());
-    while results.len() < futures.len() {
-        let at = woken.recv().unwrap();
-        let Some(future) = &mut futures[at] else { continue };
-        let waker = Arc::new(Requeue(at, sender.clone())).into();
-        if let Poll::Ready(result) = future.as_mut().poll(&mut Context::from_waker(&waker)) {
-            futures[at] = None;
-            results.push(result);
-        }
-    }
-    results
 }
 
 #[test]

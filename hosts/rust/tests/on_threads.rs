@@ -1,15 +1,16 @@
 //! Tests feeds that block, when they're run through `OnThreads`.
 
-use desk::{quote, start, venue, SimulatedFeed};
+mod support;
+
+use desk::{quote, venue, SimulatedFeed};
 use nbbo::stet::{block_on, BoxError, Micros};
 use nbbo::*;
-use std::future::{pending, poll_fn, Future};
-use std::pin::pin;
+use std::future::pending;
 use std::sync::atomic::{AtomicUsize, Ordering::SeqCst};
 use std::sync::{mpsc, Arc, Mutex, RwLock};
-use std::task::Poll;
 use std::thread;
 use std::time::{Duration, Instant};
+use support::*;
 
 const MAX_AGE: Micros = Micros::from_secs(600);
 const SHORT: Micros = Micros::from_millis(500);
@@ -237,13 +238,12 @@ fn check_caller(earlier: Earlier, price: i64, feed: &impl Feed) {
             block_on(best_bid_offer(symbol, &venues, MAX_AGE, Micros::from_millis(5), feed)).unwrap();
         }
         Earlier::DropsCall(symbol) => {
-            let mut call = pin!(best_bid_offer(symbol, &venues, MAX_AGE, LONG, feed));
-            _ = block_on(poll_fn(|context| Poll::Ready(call.as_mut().poll(context))));
+            _ = drop_after_one_poll(best_bid_offer(symbol, &venues, MAX_AGE, LONG, feed));
         }
     }
     let view = block_on(best_bid_offer(&price.to_string(), &venues, MAX_AGE, LONG, feed)).unwrap();
     assert_eq!(reasons(&view), [], "after {earlier:?}");
-    assert_eq!(view.bid, Some(Best { price, size: 2, venues: vec!["A".into(), "B".into()] }));
+    assert_eq!(view.bid, best(price, 2, &["A", "B"]));
 }
 
 #[test]

@@ -1,16 +1,19 @@
 //! Tests that a feed's panic costs only its venue.
 
+mod support;
+
 use desk::{quote, venue};
 use nbbo::stet::{block_on, BoxError, Micros};
 use nbbo::*;
 use std::error::Error;
 use std::fmt;
-use std::future::{pending, poll_fn, Future};
+use std::future::{pending, Future};
 use std::panic::{catch_unwind, panic_any, AssertUnwindSafe};
-use std::pin::{pin, Pin};
+use std::pin::Pin;
 use std::sync::Mutex;
 use std::task::{Context, Poll};
 use std::time::Duration;
+use support::*;
 
 const MAX_AGE: Micros = Micros::from_secs(600);
 const TIMEOUT: Micros = Micros::from_millis(500);
@@ -164,7 +167,7 @@ fn check_that_only_bad_is_lost(point: Point, feed: &impl Feed) {
     };
     for order in [["BAD", "IEX"], ["IEX", "BAD"]] {
         let view = block_on(best_bid_offer("ACME", &order.map(venue), MAX_AGE, TIMEOUT, feed)).unwrap();
-        assert_eq!(view.bid, Some(Best { price: 100, size: 1, venues: vec!["IEX".into()] }));
+        assert_eq!(view.bid, best(100, 1, &["IEX"]));
         assert_eq!(view.excluded, [Exclusion { venue: "BAD".into(), reason: reason.clone() }]);
     }
 }
@@ -184,8 +187,7 @@ fn a_panic_at_any_point_on_a_thread_costs_only_its_venue() {
 fn a_panic_at_any_point_does_not_reach_a_caller_who_drops_the_call() {
     let check = |point| {
         let (venues, feed) = (["BAD", "IEX"].map(venue), PanicsAt(point));
-        let mut call = pin!(best_bid_offer("ACME", &venues, MAX_AGE, TIMEOUT, &feed));
-        assert!(block_on(poll_fn(|context| Poll::Ready(call.as_mut().poll(context)))).is_pending());
+        assert!(drop_after_one_poll(best_bid_offer("ACME", &venues, MAX_AGE, TIMEOUT, &feed)).is_pending());
     };
     assert_eq!(points_that_fail(check), []);
 }

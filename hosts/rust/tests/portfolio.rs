@@ -1,5 +1,7 @@
 //! Values portfolios through the built library, as a risk tool would.
 
+mod support;
+
 use desk::{quote, venue, SimulatedFeed};
 use nbbo::stet::{block_on, BoxError, Error, Micros};
 use nbbo::*;
@@ -7,14 +9,11 @@ use std::future::pending;
 use std::sync::{Arc, RwLock};
 use std::thread;
 use std::time::Duration;
+use support::*;
 
 const MAX_AGE: Micros = Micros::from_secs(600);
 const SHORT: Micros = Micros::from_millis(500);
 const LONG: Micros = Micros::from_secs(60);
-
-fn position(symbol: &str, shares: i64) -> Position {
-    Position { symbol: symbol.into(), shares }
-}
 
 fn fill(venue: &str, shares: i64, price: i64) -> Fill {
     Fill { venue: venue.into(), price, shares }

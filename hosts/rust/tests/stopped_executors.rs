@@ -1,6 +1,8 @@
 //! Tests that a panic while one call is being woken costs no other call.
 
-use desk::{quote, venue, SteadyFeed};
+mod support;
+
+use desk::{quote, venue};
 use nbbo::stet::{block_on, BoxError, Micros};
 use nbbo::*;
 use std::future::{pending, Future};
@@ -11,6 +13,7 @@ use std::sync::{mpsc, Arc, Mutex};
 use std::task::{Context, Wake, Waker};
 use std::thread;
 use std::time::{Duration, Instant};
+use support::*;
 
 const MAX_AGE: Micros = Micros::from_secs(2);
 const TIMEOUT: Micros = Micros::from_millis(250);
@@ -138,21 +141,13 @@ impl Feed for BlocksFor {
     }
 }
 
-fn bid_at_a() -> Option<Best> {
-    Some(Best { price: 100, size: 10, venues: vec!["A".into()] })
-}
-
-fn one_share() -> [Position; 1] {
-    [Position { symbol: "ACME".into(), shares: 1 }]
-}
-
 #[test]
 fn other_calls_still_time_out_after_an_executor_stops() {
     for is_portfolio in [false, true] {
         let executor = Executor::run_briefly(Fault::Panics, async move {
             let (venues, feed) = (["A", "B"].map(venue), ExceptB(BlocksFor(Duration::ZERO)));
             if is_portfolio {
-                _ = value_portfolio(&one_share(), &venues, MAX_AGE, TIMEOUT, &feed).await;
+                _ = value_portfolio(&[position("ACME", 1)], &venues, MAX_AGE, TIMEOUT, &feed).await;
             } else {
                 _ = best_bid_offer("ACME", &venues, MAX_AGE, TIMEOUT, &feed).await;
             }
@@ -164,7 +159,7 @@ fn other_calls_still_time_out_after_an_executor_stops() {
         for call in [(); 3].map(|_| call_elsewhere(&["A", "B"], MAX_AGE, TIMEOUT, &feed)) {
             let (view, took) = call();
             assert!((0.24..1.5).contains(&took.as_secs_f64()), "it took {took:?}");
-            assert_eq!(view.bid, bid_at_a());
+            assert_eq!(view.bid, best(100, 10, &["A"]));
             assert_eq!(view.excluded, [Exclusion { venue: "B".into(), reason: Reason::TimedOut }]);
         }
     }
@@ -182,7 +177,7 @@ fn a_hosts_only_thread_still_serves_other_calls_after_an_executor_stops() {
 
     for _ in 0..5 {
         let (view, _) = call_elsewhere(&["A"], MAX_AGE, TIMEOUT, &feed)();
-        assert_eq!((view.bid, view.excluded), (bid_at_a(), vec![]));
+        assert_eq!((view.bid, view.excluded), (best(100, 10, &["A"]), vec![]));
     }
 }
 
@@ -232,7 +227,7 @@ fn check_other_calls(fault: Fault, awaited: Awaited, feed: SharedThread) {
                 _ = best_bid_offer("ACME", &[venue(name)], max_age, timeout, &*shared).await
             }
             Awaited::Valuation(name) => {
-                _ = value_portfolio(&one_share(), &[venue(name)], max_age, timeout, &*shared).await
+                _ = value_portfolio(&[position("ACME", 1)], &[venue(name)], max_age, timeout, &*shared).await
             }
             Awaited::Request => _ = shared.latest("A".into(), venue("A").host, "ACME".into()).await,
         }
@@ -241,7 +236,7 @@ fn check_other_calls(fault: Fault, awaited: Awaited, feed: SharedThread) {
     for _ in 0..2 {
         let (view, took) = call_elsewhere(&["A", "B"], max_age, Micros::from_secs(1), &feed)();
         assert!((0.9..5.0).contains(&took.as_secs_f64()), "it took {took:?}");
-        assert_eq!(view.bid, bid_at_a());
+        assert_eq!(view.bid, best(100, 10, &["A"]));
         assert_eq!(view.excluded, [Exclusion { venue: "B".into(), reason: Reason::TimedOut }]);
     }
     executor.drop_call();
