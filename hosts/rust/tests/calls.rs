@@ -5,8 +5,7 @@ mod support;
 use desk::{quote, venue, SimulatedFeed};
 use nbbo::stet::{block_on, BoxError, Error, ErrorKind, Micros};
 use nbbo::*;
-use std::future::{pending, Future};
-use std::sync::atomic::{AtomicUsize, Ordering::SeqCst};
+use std::future::Future;
 use std::thread;
 use std::time::{Duration, Instant};
 use support::*;
@@ -85,11 +84,19 @@ fn a_venue_that_is_listed_twice_is_refused() {
     assert_eq!(refusal.to_string(), "the venue IEX is listed more than once");
 }
 
-/// Answers as the other feed does, but returns an error in place of DOWN's answer, and panics in place
-/// of GARBLED's. It panics for EAGER before it has even returned a future.
-struct BrokenFeed(SimulatedFeed);
+/// After 10 ms, DOWN returns an error and GARBLED panics. IEX's request is still under way by then.
+fn broken_beside_iex() -> FakeFeed {
+    FakeFeed::new(|request| match request.venue.as_str() {
+        "DOWN" => Reply::Errs("connection refused").after(Duration::from_millis(10)),
+        "GARBLED" => Reply::Panics.after(Duration::from_millis(10)),
+        _ => Reply::quote((100, 1), (110, 2)).after(Duration::from_millis(50)),
+    })
+}
 
-impl Feed for BrokenFeed {
+/// Panics for EAGER before it has even returned a future, and asks the other feed about any other venue.
+struct PanicsEarly(FakeFeed);
+
+impl Feed for PanicsEarly {
     fn latest(
         &self,
         venue: String,
@@ -97,23 +104,8 @@ impl Feed for BrokenFeed {
         symbol: String,
     ) -> impl Future<Output = Result<FeedLatest, BoxError>> {
         assert_ne!(venue, "EAGER");
-        async move {
-            let answer = self.0.latest(venue.clone(), host, symbol).await;
-            match venue.as_str() {
-                "DOWN" => Err("connection refused".into()),
-                "GARBLED" => panic!("can't parse the quote"),
-                _ => answer,
-            }
-        }
+        self.0.latest(venue, host, symbol)
     }
-}
-
-/// A broken venue that fails after 10 ms, and IEX, whose request is still under way by then.
-fn broken_beside_iex(broken: &str) -> BrokenFeed {
-    let feed = SimulatedFeed::default()
-        .with_delayed(broken, Duration::from_millis(10), quote((105, 1), (106, 1), FRESH))
-        .with_delayed("IEX", Duration::from_millis(50), quote((100, 1), (110, 2), FRESH));
-    BrokenFeed(feed)
 }
 
 #[test]
@@ -122,7 +114,7 @@ fn an_error_or_a_panic_in_the_feed_costs_only_its_venue() {
         [("DOWN", "connection refused"), ("GARBLED", "its feed panicked"), ("EAGER", "its feed panicked")]
     {
         for order in [[broken, "IEX"], ["IEX", broken]] {
-            let feed = broken_beside_iex(broken);
+            let feed = PanicsEarly(broken_beside_iex());
             let view = block_on(best_bid_offer("ACME", &order.map(venue), MAX_AGE, TIMEOUT, &feed)).unwrap();
             assert_eq!((view.bid, view.offer), (best(100, 1, &["IEX"]), best(110, 2, &["IEX"])));
             let reason = Reason::Unavailable(why.into());
@@ -134,24 +126,16 @@ fn an_error_or_a_panic_in_the_feed_costs_only_its_venue() {
 /// This is why callers use the crate in rust/, and not the generated one.
 #[test]
 fn an_error_from_the_feed_ends_a_call_of_the_generated_crate() {
-    let feed = broken_beside_iex("DOWN");
-    let result = block_on(stet_nbbo::best_bid_offer("ACME", feed.0.venues(), MAX_AGE, TIMEOUT, &feed));
+    let (venues, feed) = (["DOWN", "IEX"].map(venue), broken_beside_iex());
+    let result = block_on(stet_nbbo::best_bid_offer("ACME", &venues, MAX_AGE, TIMEOUT, &feed));
     let Err(Error::Call(error)) = result else { panic!("{result:?}") };
     assert_eq!(error.cause.unwrap().to_string(), "connection refused");
 }
 
 #[test]
 fn an_answer_that_is_late_because_the_feed_blocked_is_left_out() {
-    struct BlockingFeed;
-    impl Feed for BlockingFeed {
-        async fn latest(&self, _: String, _: String, _: String) -> Result<FeedLatest, BoxError> {
-            thread::sleep(Duration::from_millis(600));
-            Ok(quote((100, 1), (101, 1), FRESH))
-        }
-    }
-
-    let timeout = Micros::from_millis(300);
-    let view = block_on(best_bid_offer("ACME", &[venue("IEX")], MAX_AGE, timeout, &BlockingFeed)).unwrap();
+    let (feed, timeout) = (FakeFeed::blocking_for(Duration::from_millis(600)), Micros::from_millis(300));
+    let view = block_on(best_bid_offer("ACME", &[venue("IEX")], MAX_AGE, timeout, &feed)).unwrap();
     assert_eq!(view.excluded, [Exclusion { venue: "IEX".into(), reason: Reason::TimedOut }]);
 }
 
@@ -162,25 +146,16 @@ fn a_slow_answer_counts_if_it_is_within_the_timeout() {
     assert_eq!((view.bid, view.excluded), (best(100, 1, &["IEX"]), vec![]));
 }
 
-/// Blocks its thread for a while when it's asked for venue B, and then answers as the other feed does.
-struct BlocksOnB(Duration, SimulatedFeed);
-
-impl Feed for BlocksOnB {
-    async fn latest(&self, venue: String, host: String, symbol: String) -> Result<FeedLatest, BoxError> {
-        if venue == "B" {
-            thread::sleep(self.0);
+/// A and C answer after `delay`, and B has the best bid but blocks.
+fn blocking_on_b(blocks: Duration, delay: Duration) -> FakeFeed {
+    FakeFeed::new(move |request| match request.venue.as_str() {
+        "A" => Reply::quote((100, 1), (110, 1)).after(delay),
+        "C" => Reply::quote((100, 2), (110, 1)).after(delay),
+        _ => {
+            thread::sleep(blocks);
+            Reply::quote((105, 1), (110, 1))
         }
-        self.1.latest(venue, host, symbol).await
-    }
-}
-
-/// Venues A, B and C, where A and C answer after `delay`, and B has the best bid but blocks.
-fn blocking_on_b(blocks: Duration, delay: Duration) -> BlocksOnB {
-    let feed = SimulatedFeed::default()
-        .with_delayed("A", delay, quote((100, 1), (110, 1), FRESH))
-        .with("B", quote((105, 1), (110, 1), FRESH))
-        .with_delayed("C", delay, quote((100, 2), (110, 1), FRESH));
-    BlocksOnB(blocks, feed)
+    })
 }
 
 #[test]
@@ -199,51 +174,28 @@ fn a_feed_that_blocks_does_not_keep_later_venues_from_being_asked() {
     }
 }
 
-/// Never answers, and counts the requests that have been started and that have been dropped.
-#[derive(Default)]
-struct SilentFeed {
-    started: AtomicUsize,
-    dropped: AtomicUsize,
-}
-
-struct CountOnDrop<'a>(&'a AtomicUsize);
-
-impl Drop for CountOnDrop<'_> {
-    fn drop(&mut self) {
-        self.0.fetch_add(1, SeqCst);
-    }
-}
-
-impl Feed for SilentFeed {
-    async fn latest(&self, _: String, _: String, _: String) -> Result<FeedLatest, BoxError> {
-        self.started.fetch_add(1, SeqCst);
-        let _request = CountOnDrop(&self.dropped);
-        pending().await
-    }
-}
-
 fn numbered_venues(count: usize) -> Vec<Venue> {
     (0..count).map(|number| venue(&format!("V{number}"))).collect()
 }
 
 #[test]
 fn silent_venues_share_one_timeout_and_their_requests_are_dropped() {
-    let (feed, venues, started) = (SilentFeed::default(), numbered_venues(50), Instant::now());
+    let (feed, venues, started) = (FakeFeed::silent(), numbered_venues(50), Instant::now());
     let view = block_on(best_bid_offer("ACME", &venues, MAX_AGE, Micros::from_secs(1), &feed)).unwrap();
 
     assert!((0.9..10.0).contains(&started.elapsed().as_secs_f64()));
-    assert_eq!((feed.started.load(SeqCst), feed.dropped.load(SeqCst)), (50, 50));
+    assert_eq!((feed.asked(), feed.ended()), (50, 50));
     assert_eq!((view.market, view.excluded.len()), (Market::Empty, 50));
     assert!(view.excluded.iter().all(|exclusion| exclusion.reason == Reason::TimedOut));
 }
 
 #[test]
 fn dropping_the_call_drops_its_requests() {
-    let (feed, venues) = (SilentFeed::default(), numbered_venues(3));
+    let (feed, venues) = (FakeFeed::silent(), numbered_venues(3));
     let call = start(best_bid_offer("ACME", &venues, MAX_AGE, TIMEOUT, &feed));
-    assert_eq!((feed.started.load(SeqCst), feed.dropped.load(SeqCst)), (3, 0));
+    assert_eq!((feed.asked(), feed.ended()), (3, 0));
     drop(call);
-    assert_eq!(feed.dropped.load(SeqCst), 3);
+    assert_eq!(feed.ended(), 3);
 }
 
 #[test]
@@ -279,9 +231,9 @@ fn ten_thousand_venues_with_the_largest_quotes_add_up() {
 
 #[test]
 fn ten_thousand_venues_can_wait_at_once() {
-    let (feed, venues) = (SilentFeed::default(), numbered_venues(10_000));
+    let (feed, venues) = (FakeFeed::silent(), numbered_venues(10_000));
     let view = block_on(best_bid_offer("ACME", &venues, MAX_AGE, Micros::from_secs(1), &feed)).unwrap();
-    assert_eq!((feed.started.load(SeqCst), feed.dropped.load(SeqCst)), (10_000, 10_000));
+    assert_eq!((feed.asked(), feed.ended()), (10_000, 10_000));
     assert_eq!(view.excluded.len(), 10_000);
     assert!(view.excluded.iter().all(|exclusion| exclusion.reason == Reason::TimedOut));
 }

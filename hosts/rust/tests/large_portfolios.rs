@@ -3,11 +3,8 @@
 mod support;
 
 use desk::{quote, venue, SimulatedFeed};
-use nbbo::stet::{block_on, BoxError, Error, Micros};
+use nbbo::stet::{block_on, Error, Micros};
 use nbbo::*;
-use std::future::pending;
-use std::sync::atomic::{AtomicUsize, Ordering::SeqCst};
-use std::thread;
 use std::time::{Duration, Instant};
 use support::*;
 
@@ -20,17 +17,8 @@ fn venues(count: usize) -> Vec<Venue> {
 }
 
 /// Never answers for SILENT, and bids 100 for 10 shares at any other venue.
-#[derive(Default)]
-struct CountingFeed(AtomicUsize);
-
-impl Feed for CountingFeed {
-    async fn latest(&self, venue: String, _: String, _: String) -> Result<FeedLatest, BoxError> {
-        self.0.fetch_add(1, SeqCst);
-        if venue == "SILENT" {
-            return pending().await;
-        }
-        Ok(quote((100, 10), (101, 10), Duration::ZERO))
-    }
+fn one_silent_venue() -> FakeFeed {
+    FakeFeed::new(|request| if request.venue == "SILENT" { Reply::Silent } else { Reply::usual() })
 }
 
 /// Checks that the call takes about one timeout, and that each symbol leaves out just SILENT.
@@ -51,47 +39,41 @@ fn value_despite_silence(positions: &[Position], venues: &[Venue], feed: &impl F
 
 #[test]
 fn twenty_thousand_requests_take_about_one_timeout_and_no_more_are_allowed() {
-    let (mut positions, venues, feed) = (long_one_of_each(1_250), venues(16), CountingFeed::default());
+    let (mut positions, venues, feed) = (long_one_of_each(1_250), venues(16), one_silent_venue());
     let valuation = value_despite_silence(&positions, &venues, &feed);
     assert_eq!((valuation.total_mark, valuation.total_cash), (125_000, 125_000));
-    assert_eq!(feed.0.swap(0, SeqCst), 20_000);
+    assert_eq!(feed.asked(), 20_000);
 
     positions.push(position("S7", 1));
+    let feed = one_silent_venue();
     let valuation = value_despite_silence(&positions, &venues, &feed);
     assert_eq!((valuation.total_mark, valuation.total_cash), (125_100, 125_100));
-    assert_eq!(feed.0.swap(0, SeqCst), 20_000);
+    assert_eq!(feed.asked(), 20_000);
 
     positions.push(position("NEW", 1));
     let result = block_on(value_portfolio(&positions, &venues, MAX_AGE, TIMEOUT, &feed));
     let Err(Error::Failed(refusal)) = result else { panic!("it wasn't refused") };
     assert_eq!(refusal, BadPortfolio::TooManyRequests { holdings: 1_251, venues: 16 });
-    assert_eq!(feed.0.load(SeqCst), 0);
+    assert_eq!(feed.asked(), 20_000, "the refused call asked a feed");
 }
 
 #[test]
 fn twenty_thousand_holdings_can_wait_for_one_venue() {
-    let feed = CountingFeed::default();
+    let feed = one_silent_venue();
     let valuation = value_despite_silence(&long_one_of_each(20_000), &venues(1), &feed);
-    assert_eq!((feed.0.load(SeqCst), valuation.unmarked.len()), (20_000, 20_000));
+    assert_eq!((feed.asked(), valuation.unmarked.len()), (20_000, 20_000));
 }
 
 #[test]
 fn twenty_thousand_requests_that_wait_for_a_thread_take_about_one_timeout() {
-    let feed = OnThreads::new(CountingFeed::default(), 4);
+    let feed = OnThreads::new(one_silent_venue(), 4);
     assert_eq!(value_despite_silence(&long_one_of_each(20_000), &venues(1), &feed).unmarked.len(), 20_000);
 }
 
 #[test]
 fn twenty_thousand_requests_that_block_can_share_fewer_threads() {
-    struct BlockingFeed;
-    impl Feed for BlockingFeed {
-        async fn latest(&self, _: String, _: String, _: String) -> Result<FeedLatest, BoxError> {
-            thread::sleep(Duration::from_millis(20));
-            Ok(quote((100, 10), (101, 10), Duration::ZERO))
-        }
-    }
-
-    let (positions, venues, feed) = (long_one_of_each(1_250), venues(16), OnThreads::new(BlockingFeed, 32));
+    let (positions, venues) = (long_one_of_each(1_250), venues(16));
+    let feed = OnThreads::new(FakeFeed::blocking_for(Duration::from_millis(20)), 32);
     let call = value_portfolio(&positions, &venues, Micros::from_secs(600), Micros::from_secs(60), &feed);
     let valuation = alone(|| block_on(call)).unwrap();
     assert!(valuation.holdings.iter().all(|holding| holding.view.excluded.is_empty()));
@@ -99,27 +81,18 @@ fn twenty_thousand_requests_that_block_can_share_fewer_threads() {
 }
 
 /// Every main host says "down", and every backup bids 100 for 10 shares.
-#[derive(Default)]
-struct MainsDown(AtomicUsize);
-
-impl Feed for MainsDown {
-    async fn latest(&self, _: String, host: String, _: String) -> Result<FeedLatest, BoxError> {
-        self.0.fetch_add(1, SeqCst);
-        if !host.starts_with("backup.") {
-            return Ok(FeedLatest::Unavailable("down".into()));
-        }
-        Ok(quote((100, 10), (101, 10), Duration::ZERO))
-    }
+fn mains_down() -> FakeFeed {
+    FakeFeed::new(|request| if request.host.starts_with("backup.") { Reply::usual() } else { Reply::down() })
 }
 
 #[test]
 fn eight_venues_can_be_on_their_backups_for_1250_symbols_and_no_more() {
     let venues: Vec<_> = (0..8).map(|number| venue_with_backup(&format!("V{number}"))).collect();
-    let (mut positions, feed) = (long_one_of_each(1_250), MainsDown::default());
+    let (mut positions, feed) = (long_one_of_each(1_250), mains_down());
     let valuation =
         alone(|| block_on(value_portfolio(&positions, &venues, MAX_AGE, TIMEOUT, &feed))).unwrap();
     assert_eq!((valuation.total_mark, valuation.total_cash), (125_000, 125_000));
-    assert_eq!(feed.0.swap(0, SeqCst), 20_000);
+    assert_eq!(feed.asked(), 20_000);
 
     let down =
         |venue: &Venue| Fallback { venue: venue.name.clone(), reason: Reason::Unavailable("down".into()) };
@@ -132,14 +105,14 @@ fn eight_venues_can_be_on_their_backups_for_1250_symbols_and_no_more() {
     let result = block_on(value_portfolio(&positions, &venues, MAX_AGE, TIMEOUT, &feed));
     let Err(Error::Failed(refusal)) = result else { panic!("it wasn't refused") };
     assert_eq!(refusal, BadPortfolio::TooManyRequests { holdings: 1_251, venues: 16 });
-    assert_eq!(feed.0.load(SeqCst), 0);
+    assert_eq!(feed.asked(), 20_000, "the refused call asked a feed");
 }
 
 #[test]
 fn ten_thousand_holdings_can_wait_for_both_of_a_venues_hosts() {
-    let feed = CountingFeed::default();
+    let feed = one_silent_venue();
     let valuation = value_despite_silence(&long_one_of_each(10_000), &[venue_with_backup("SILENT")], &feed);
-    assert_eq!((feed.0.load(SeqCst), valuation.unmarked.len()), (20_000, 10_000));
+    assert_eq!((feed.asked(), valuation.unmarked.len()), (20_000, 10_000));
     let silent = [FailingBackup { venue: "SILENT".into(), reason: Reason::TimedOut }];
     assert!(valuation.holdings.iter().all(|holding| holding.view.failing_backups == silent));
 }

@@ -3,10 +3,8 @@
 mod support;
 
 use desk::venue;
-use nbbo::stet::{BoxError, Micros};
+use nbbo::stet::Micros;
 use nbbo::*;
-use std::future::pending;
-use std::sync::atomic::{AtomicUsize, Ordering::SeqCst};
 use std::thread;
 use std::time::Duration;
 use support::*;
@@ -81,20 +79,9 @@ fn up_to_the_limit(mix: &[Call]) -> Vec<Call> {
     mix.iter().copied().cycle().take_while(fits).collect()
 }
 
-/// Never answers, and counts its requests.
-#[derive(Default)]
-struct SilentFeed(AtomicUsize);
-
-impl Feed for SilentFeed {
-    async fn latest(&self, _: String, _: String, _: String) -> Result<FeedLatest, BoxError> {
-        self.0.fetch_add(1, SeqCst);
-        pending().await
-    }
-}
-
 /// Whether all of the calls' requests can be waiting at the same time, when three threads make the calls.
 fn can_all_wait(calls: &[Call]) -> bool {
-    let feed = &SilentFeed::default();
+    let feed = &FakeFeed::silent();
     let start_all = |calls: &[Call]| -> Vec<_> {
         calls.iter().map(|call| start(call.make(Micros::from_secs(29), feed))).collect()
     };
@@ -104,8 +91,7 @@ fn can_all_wait(calls: &[Call]) -> bool {
             .map(|share| scope.spawn(move || start_all(share)))
             .collect();
         let waiting: Vec<_> = threads.into_iter().map(|thread| thread.join()).collect();
-        waiting.iter().all(Result::is_ok)
-            && feed.0.load(SeqCst) == calls.iter().map(|call| call.requests()).sum()
+        waiting.iter().all(Result::is_ok) && feed.asked() == calls.iter().map(|call| call.requests()).sum()
     })
 }
 

@@ -2,7 +2,7 @@
 
 mod support;
 
-use desk::{quote, venue};
+use desk::venue;
 use nbbo::stet::{block_on, BoxError, Micros};
 use nbbo::*;
 use std::future::{pending, Future};
@@ -119,33 +119,15 @@ fn call_elsewhere(
     move || result.recv_timeout(Duration::from_secs(10)).expect("the call didn't return")
 }
 
-/// Never answers for B, and asks the other feed about any other venue.
-struct ExceptB<F>(F);
-
-impl<F: Feed> Feed for ExceptB<F> {
-    async fn latest(&self, venue: String, host: String, symbol: String) -> Result<FeedLatest, BoxError> {
-        if venue == "B" {
-            return pending().await;
-        }
-        self.0.latest(venue, host, symbol).await
-    }
-}
-
-/// Blocks for this long, and then bids 100 for 10 shares.
-struct BlocksFor(Duration);
-
-impl Feed for BlocksFor {
-    async fn latest(&self, _: String, _: String, _: String) -> Result<FeedLatest, BoxError> {
-        thread::sleep(self.0);
-        Ok(quote((100, 10), (101, 10), Duration::ZERO))
-    }
+fn silent_at_b() -> FakeFeed {
+    FakeFeed::new(|request| if request.venue == "B" { Reply::Silent } else { Reply::usual() })
 }
 
 #[test]
 fn other_calls_still_time_out_after_an_executor_stops() {
     for is_portfolio in [false, true] {
         let executor = Executor::run_briefly(Fault::Panics, async move {
-            let (venues, feed) = (["A", "B"].map(venue), ExceptB(BlocksFor(Duration::ZERO)));
+            let (venues, feed) = (["A", "B"].map(venue), silent_at_b());
             if is_portfolio {
                 _ = value_portfolio(&[position("ACME", 1)], &venues, MAX_AGE, TIMEOUT, &feed).await;
             } else {
@@ -155,7 +137,7 @@ fn other_calls_still_time_out_after_an_executor_stops() {
         thread::sleep(Duration::from_millis(500));
         executor.drop_call();
 
-        let feed = Arc::new(ExceptB(BlocksFor(Duration::ZERO)));
+        let feed = Arc::new(silent_at_b());
         for call in [(); 3].map(|_| call_elsewhere(&["A", "B"], MAX_AGE, TIMEOUT, &feed)) {
             let (view, took) = call();
             assert!((0.24..1.5).contains(&took.as_secs_f64()), "it took {took:?}");
@@ -167,7 +149,7 @@ fn other_calls_still_time_out_after_an_executor_stops() {
 
 #[test]
 fn a_hosts_only_thread_still_serves_other_calls_after_an_executor_stops() {
-    let feed = Arc::new(OnThreads::new(BlocksFor(Duration::from_millis(100)), 1));
+    let feed = Arc::new(OnThreads::new(FakeFeed::blocking_for(Duration::from_millis(100)), 1));
     let shared = feed.clone();
     let executor = Executor::run_briefly(Fault::Panics, async move {
         _ = best_bid_offer("ACME", &[venue("A")], Micros::from_secs(9), Micros::from_secs(5), &*shared).await;
@@ -190,7 +172,7 @@ enum Awaited {
     Request,
 }
 
-/// Answers after 100 ms, and wakes the call from a thread that other calls need too.
+/// Never answers for B. It answers for A after 100 ms, and wakes the call from a thread that others need too.
 enum SharedThread {
     OfOnThreads(OnThreads<SteadyFeed>),
     OfFeed(SteadyFeed),
@@ -210,6 +192,7 @@ impl SharedThread {
 impl Feed for SharedThread {
     async fn latest(&self, venue: String, host: String, symbol: String) -> Result<FeedLatest, BoxError> {
         match self {
+            _ if venue == "B" => pending().await,
             Self::OfOnThreads(feed) => feed.latest(venue, host, symbol).await,
             Self::OfFeed(feed) => feed.latest(venue, host, symbol).await,
         }
@@ -218,8 +201,7 @@ impl Feed for SharedThread {
 
 /// Checks a call that's under way when the stopped one is woken, and one that's made afterward.
 fn check_other_calls(fault: Fault, awaited: Awaited, feed: SharedThread) {
-    let (feed, max_age, timeout) =
-        (Arc::new(ExceptB(feed)), Micros::from_secs(600), Micros::from_millis(200));
+    let (feed, max_age, timeout) = (Arc::new(feed), Micros::from_secs(600), Micros::from_millis(200));
     let shared = feed.clone();
     let executor = Executor::run_briefly(fault, async move {
         match awaited {

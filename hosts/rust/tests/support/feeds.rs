@@ -1,12 +1,117 @@
 //! The fake feeds that the tests share.
 
-use desk::quote;
+use desk::{quote, sleep};
 use nbbo::{stet::BoxError, Feed, FeedLatest};
-use std::future::poll_fn;
-use std::sync::mpsc;
+use std::future::{pending, poll_fn};
+use std::sync::atomic::{AtomicUsize, Ordering::SeqCst};
+use std::sync::{mpsc, Arc, Mutex};
 use std::task::{Poll, Waker};
 use std::thread;
 use std::time::{Duration, Instant};
+
+/// What a feed is asked.
+#[derive(Clone, Debug)]
+pub struct Request {
+    pub venue: String,
+    pub host: String,
+    pub symbol: String,
+}
+
+/// How `FakeFeed` ends a request.
+pub enum Reply {
+    Says(FeedLatest),
+    Errs(&'static str),
+    Panics,
+    Silent,
+    /// It waits this long first, without blocking.
+    After(Duration, Box<Reply>),
+}
+
+impl Reply {
+    /// A new quote. Each side is a price and a size.
+    pub fn quote(bid: (i64, i64), offer: (i64, i64)) -> Self {
+        Self::Says(quote(bid, offer, Duration::ZERO))
+    }
+
+    /// Bids 100 for 10 shares, and offers 10 at 101.
+    pub fn usual() -> Self {
+        Self::quote((100, 10), (101, 10))
+    }
+
+    pub fn down() -> Self {
+        Self::Says(FeedLatest::Unavailable("down".into()))
+    }
+
+    pub fn after(self, delay: Duration) -> Self {
+        Self::After(delay, Box::new(self))
+    }
+}
+
+/// Replies to each request as a script says, and records it. Clones share their records, so a test can keep
+/// one and give another to `OnThreads`.
+#[derive(Clone)]
+pub struct FakeFeed {
+    script: Arc<dyn Fn(&Request) -> Reply + Send + Sync>,
+    requests: Arc<Mutex<Vec<Request>>>,
+    ended: Arc<AtomicUsize>,
+}
+
+impl FakeFeed {
+    /// The script runs when a request is first polled, so if it blocks, the feed does.
+    pub fn new(script: impl Fn(&Request) -> Reply + Send + Sync + 'static) -> Self {
+        Self { script: Arc::new(script), requests: Arc::default(), ended: Arc::default() }
+    }
+
+    pub fn silent() -> Self {
+        Self::new(|_| Reply::Silent)
+    }
+
+    /// Blocks its thread for this long, and then gives the usual quote.
+    pub fn blocking_for(time: Duration) -> Self {
+        Self::new(move |_| {
+            thread::sleep(time);
+            Reply::usual()
+        })
+    }
+
+    /// How many requests have been made.
+    pub fn asked(&self) -> usize {
+        self.requests.lock().unwrap().len()
+    }
+
+    /// How many requests have finished or been dropped.
+    pub fn ended(&self) -> usize {
+        self.ended.load(SeqCst)
+    }
+}
+
+impl Feed for FakeFeed {
+    async fn latest(&self, venue: String, host: String, symbol: String) -> Result<FeedLatest, BoxError> {
+        let (request, _under_way) = (Request { venue, host, symbol }, CountOnDrop(&self.ended));
+        self.requests.lock().unwrap().push(request.clone());
+        let mut reply = (self.script)(&request);
+        loop {
+            match reply {
+                Reply::Says(answer) => return Ok(answer),
+                Reply::Errs(text) => return Err(text.into()),
+                Reply::Panics => panic!("can't parse the quote"),
+                Reply::Silent => return pending().await,
+                Reply::After(delay, later) => {
+                    sleep(delay).await;
+                    reply = *later;
+                }
+            }
+        }
+    }
+}
+
+struct CountOnDrop<'a>(&'a AtomicUsize);
+
+impl Drop for CountOnDrop<'_> {
+    fn drop(&mut self) {
+        self.0.fetch_add(1, SeqCst);
+    }
+}
 
 /// Bids 100 for 10 shares at every host, after the same delay. One thread wakes all of its requests, as an
 /// async runtime's timer does.
