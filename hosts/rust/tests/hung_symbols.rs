@@ -15,25 +15,19 @@ use support::*;
 
 const MAX_AGE: Micros = Micros::from_secs(2);
 const TIMEOUT: Micros = Micros::from_millis(250);
-const PATIENCE: Duration = Duration::from_secs(20);
 
-fn bidding_100() -> Result<FeedLatest, BoxError> {
-    Ok(quote((100, 10), (101, 10), Duration::ZERO))
+/// Blocks for `hang` on its first `hangs` requests for S0, and for 20 ms on any other.
+fn slow_for_s0(hang: Duration, hangs: usize) -> FakeFeed {
+    let asked = AtomicUsize::new(0);
+    FakeFeed::new(move |request| {
+        let is_hung = request.symbol == "S0" && asked.fetch_add(1, SeqCst) < hangs;
+        thread::sleep(if is_hung { hang } else { Duration::from_millis(20) });
+        Reply::usual()
+    })
 }
 
-/// Blocks for `hang` on its first `hangs` requests for S0, which it counts, and for 20 ms on any other.
-struct SlowForS0 {
-    hang: Duration,
-    hangs: usize,
-    asked: Arc<AtomicUsize>,
-}
-
-impl Feed for SlowForS0 {
-    async fn latest(&self, _: String, _: String, symbol: String) -> Result<FeedLatest, BoxError> {
-        let is_hung = symbol == "S0" && self.asked.fetch_add(1, SeqCst) < self.hangs;
-        thread::sleep(if is_hung { self.hang } else { Duration::from_millis(20) });
-        bidding_100()
-    }
+fn asked_for_s0(fake: &FakeFeed) -> usize {
+    fake.requests_where(|request| request.symbol == "S0").len()
 }
 
 fn timed_out() -> Vec<Exclusion> {
@@ -46,9 +40,8 @@ fn left_out_of_s0(feed: &impl Feed) -> Vec<Exclusion> {
 
 #[test]
 fn a_symbol_that_hangs_is_the_only_one_unmarked_in_every_valuation() {
-    let asked = Arc::<AtomicUsize>::default();
-    let slow = SlowForS0 { hang: Duration::from_secs(30), hangs: usize::MAX, asked: asked.clone() };
-    let (feed, venues) = (OnThreads::new(slow, 10), [venue("A")]);
+    let slow = slow_for_s0(Duration::from_secs(30), usize::MAX);
+    let (feed, venues) = (OnThreads::new(slow.clone(), 10), [venue("A")]);
     let positions = long_one_of_each(10);
     for round in 1..=13 {
         let valuation = block_on(value_portfolio(&positions, &venues, MAX_AGE, TIMEOUT, &feed)).unwrap();
@@ -57,12 +50,12 @@ fn a_symbol_that_hangs_is_the_only_one_unmarked_in_every_valuation() {
         assert_eq!(valuation.holdings[0].view.excluded, timed_out());
         assert!(valuation.holdings[1..].iter().all(|holding| holding.view.excluded.is_empty()));
     }
-    assert_eq!(asked.load(SeqCst), 2);
+    assert_eq!(asked_for_s0(&slow), 2);
 }
 
 #[test]
 fn one_request_that_hangs_does_not_keep_its_symbol_from_being_asked() {
-    let slow = SlowForS0 { hang: Duration::from_secs(30), hangs: 1, asked: Arc::default() };
+    let slow = slow_for_s0(Duration::from_secs(30), 1);
     let feed = OnThreads::new(slow, 4);
     assert_eq!(left_out_of_s0(&feed), timed_out());
     assert_eq!(left_out_of_s0(&feed), []);
@@ -70,17 +63,16 @@ fn one_request_that_hangs_does_not_keep_its_symbol_from_being_asked() {
 
 #[test]
 fn after_two_requests_hang_their_symbol_is_not_asked_for_until_they_end() {
-    let asked = Arc::<AtomicUsize>::default();
-    let slow = SlowForS0 { hang: Duration::from_millis(1_500), hangs: 2, asked: asked.clone() };
-    let (feed, started) = (OnThreads::new(slow, 4), Instant::now());
+    let slow = slow_for_s0(Duration::from_millis(1_500), 2);
+    let (feed, started) = (OnThreads::new(slow.clone(), 4), Instant::now());
     for call in 1..=3 {
         assert_eq!(left_out_of_s0(&feed), timed_out(), "call {call}");
     }
 
     thread::sleep(Duration::from_secs(2).saturating_sub(started.elapsed()));
-    assert_eq!(asked.load(SeqCst), 2);
+    assert_eq!(asked_for_s0(&slow), 2);
     assert_eq!(left_out_of_s0(&feed), []);
-    assert_eq!(asked.load(SeqCst), 3);
+    assert_eq!(asked_for_s0(&slow), 3);
 }
 
 /// A host of venue A, and a symbol.
@@ -108,7 +100,7 @@ impl Feed for Stalls {
             let number = own.asked;
             drop(self.changed.wait_while(counts, |counts| counts[&target].ended < number));
         }
-        bidding_100()
+        Ok(quote((100, 10), (101, 10), Duration::ZERO))
     }
 }
 
@@ -124,25 +116,20 @@ impl Stalls {
 
     /// How many requests for the target are blocked, once that's at least `expected` or it never will be.
     fn blocked(&self, target: Target, expected: usize) -> usize {
-        let started = Instant::now();
-        loop {
-            let blocked = self.with_counts(target, |counts| counts.asked - counts.ended);
-            if blocked >= expected || started.elapsed() > PATIENCE {
-                return blocked;
-            }
-            thread::yield_now();
-        }
+        let blocked = || self.with_counts(target, |counts| counts.asked - counts.ended);
+        eventually(|| blocked() >= expected);
+        blocked()
     }
 }
 
 /// Returns who's left out. Its timeout is so long that a caller gives up by dropping it.
 fn ask(feed: &OnThreads<Stalls>, (host, symbol): Target) -> impl Future<Output = Vec<Exclusion>> + '_ {
     let venues = [Venue { name: "A".into(), host: host.into(), backup: None }];
-    let (max_age, timeout) = (Micros::from_secs(600), PATIENCE.into());
+    let (max_age, timeout) = (Micros::from_secs(600), Micros::from_secs(20));
     async move { best_bid_offer(symbol, &venues, max_age, timeout, feed).await.unwrap().excluded }
 }
 
-/// The requests for one target, by the ticket's rule.
+/// The requests for one target, by README.md's rule for symbols that hang.
 #[derive(Clone, Copy, Default)]
 struct Model {
     /// Blocked, though their callers gave up.

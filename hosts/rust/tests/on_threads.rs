@@ -2,12 +2,11 @@
 
 mod support;
 
-use desk::{quote, venue, SimulatedFeed};
-use nbbo::stet::{block_on, BoxError, Micros};
+use desk::venue;
+use nbbo::stet::{block_on, Micros};
 use nbbo::*;
-use std::future::pending;
 use std::sync::atomic::{AtomicUsize, Ordering::SeqCst};
-use std::sync::{mpsc, Arc, Mutex, RwLock};
+use std::sync::Arc;
 use std::thread;
 use std::time::{Duration, Instant};
 use support::*;
@@ -16,40 +15,23 @@ const MAX_AGE: Micros = Micros::from_secs(600);
 const SHORT: Micros = Micros::from_millis(500);
 const LONG: Micros = Micros::from_secs(60);
 
-#[derive(Default)]
-struct Gate {
-    lock: RwLock<()>,
-    /// The symbol of each request that has come to the gate, in order.
-    arrivals: Mutex<Vec<String>>,
-}
-
-/// A and C answer after 10 ms. B has the best bid, but blocks while the test holds the gate's lock.
-struct GatedFeed {
-    gate: Arc<Gate>,
-    answers: SimulatedFeed,
-}
-
-impl Feed for GatedFeed {
-    async fn latest(&self, venue: String, host: String, symbol: String) -> Result<FeedLatest, BoxError> {
-        match venue.as_str() {
-            "B" => {
-                self.gate.arrivals.lock().unwrap().push(symbol.clone());
-                drop(self.gate.lock.read());
-            }
-            "GARBLED" => panic!("can't parse the quote"),
-            _ => {}
+/// A and C answer after 10 ms. B has the best bid, but blocks at the gate.
+fn gated_at_b(gate: &Gate) -> FakeFeed {
+    let gate = gate.clone();
+    FakeFeed::new(move |request| match request.venue.as_str() {
+        "A" | "C" => Reply::quote((100, 1), (110, 1)).after(Duration::from_millis(10)),
+        "B" => {
+            gate.pass();
+            Reply::quote((105, 1), (110, 1))
         }
-        self.answers.latest(venue, host, symbol).await
-    }
+        "GARBLED" => Reply::Panics,
+        _ => Reply::Errs("unknown venue"),
+    })
 }
 
-fn gated_feed(gate: &Arc<Gate>, max_threads_per_venue: usize) -> OnThreads<GatedFeed> {
-    let bidding = |price| quote((price, 1), (110, 1), Duration::ZERO);
-    let answers = SimulatedFeed::default()
-        .with_delayed("A", Duration::from_millis(10), bidding(100))
-        .with("B", bidding(105))
-        .with_delayed("C", Duration::from_millis(10), bidding(100));
-    OnThreads::new(GatedFeed { gate: gate.clone(), answers }, max_threads_per_venue)
+/// The symbols that B has been asked for, in order.
+fn asked_of_b(fake: &FakeFeed) -> Vec<String> {
+    fake.requests_where(|request| request.venue == "B").into_iter().map(|request| request.symbol).collect()
 }
 
 fn view_of(names: &[&str], timeout: Micros, feed: &impl Feed) -> Nbbo {
@@ -63,8 +45,8 @@ fn reasons(view: &Nbbo) -> Vec<(&str, Reason)> {
 
 #[test]
 fn a_feed_that_blocks_costs_only_its_venue_and_the_timeout_in_any_order() {
-    let gate = Arc::default();
-    let (feed, _closed) = (gated_feed(&gate, 3), gate.lock.write().unwrap());
+    let gate = Gate::default();
+    let (feed, _closed) = (OnThreads::new(gated_at_b(&gate), 3), gate.close());
     for order in [["B", "A", "C"], ["A", "B", "C"], ["A", "C", "B"]] {
         let started = Instant::now();
         let view = view_of(&order, SHORT, &feed);
@@ -76,31 +58,30 @@ fn a_feed_that_blocks_costs_only_its_venue_and_the_timeout_in_any_order() {
 
 #[test]
 fn a_venue_that_hangs_keeps_only_so_many_threads_and_counts_again_when_it_recovers() {
-    let gate = Arc::default();
-    let (feed, closed) = (gated_feed(&gate, 2), gate.lock.write().unwrap());
+    let gate = Gate::default();
+    let fake = gated_at_b(&gate);
+    let (feed, closed) = (OnThreads::new(fake.clone(), 2), gate.close());
     for _ in 0..3 {
         assert_eq!(reasons(&view_of(&["B", "A"], SHORT, &feed)), [("B", Reason::TimedOut)]);
     }
-    assert_eq!(gate.arrivals.lock().unwrap().len(), 2);
+    assert_eq!(asked_of_b(&fake).len(), 2);
 
     // The third request timed out as it waited for a thread, so it's never made.
     drop(closed);
     assert_eq!(reasons(&view_of(&["B", "A"], LONG, &feed)), []);
-    assert_eq!(gate.arrivals.lock().unwrap().len(), 3);
+    assert_eq!(asked_of_b(&fake).len(), 3);
 }
 
 #[test]
 fn waiting_requests_take_turns_but_the_newest_goes_first_after_a_caller_gives_up() {
     for (gives_up, order) in [(false, ["1", "2", "3", "4"]), (true, ["1", "4", "2", "3"])] {
-        let (gate, venues) = (Arc::default(), [venue("B")]);
-        let (feed, closed) = (gated_feed(&gate, 1), gate.lock.write().unwrap());
+        let (gate, venues) = (Gate::default(), [venue("B")]);
+        let fake = gated_at_b(&gate);
+        let (feed, closed) = (OnThreads::new(fake.clone(), 1), gate.close());
         let ask = |symbol| start(best_bid_offer(symbol, &venues, MAX_AGE, LONG, &feed));
 
-        let (first, started) = (ask("1"), Instant::now());
-        while gate.arrivals.lock().unwrap().is_empty() {
-            assert!(started.elapsed() < Duration::from_secs(30), "B was never asked");
-            thread::yield_now();
-        }
+        let first = ask("1");
+        assert!(eventually(|| fake.asked() > 0), "B was never asked");
         let calls = [first, ask("2"), ask("3"), ask("4")];
         if gives_up {
             drop(ask("5"));
@@ -110,19 +91,19 @@ fn waiting_requests_take_turns_but_the_newest_goes_first_after_a_caller_gives_up
         for call in calls {
             assert_eq!(reasons(&block_on(call).unwrap()), []);
         }
-        assert_eq!(*gate.arrivals.lock().unwrap(), order);
+        assert_eq!(asked_of_b(&fake), order);
     }
 }
 
 #[test]
 #[should_panic(expected = "at least one thread")]
 fn a_limit_of_no_threads_is_refused() {
-    gated_feed(&Arc::default(), 0);
+    OnThreads::new(gated_at_b(&Gate::default()), 0);
 }
 
 #[test]
 fn an_error_or_a_panic_on_a_thread_is_reported_without_waiting_for_the_timeout() {
-    let view = view_of(&["GARBLED", "A", "NYSE"], LONG, &gated_feed(&Arc::default(), 1));
+    let view = view_of(&["GARBLED", "A", "NYSE"], LONG, &OnThreads::new(gated_at_b(&Gate::default()), 1));
     let unavailable = |why: &str| Reason::Unavailable(why.into());
     assert_eq!(
         reasons(&view),
@@ -133,29 +114,15 @@ fn an_error_or_a_panic_on_a_thread_is_reported_without_waiting_for_the_timeout()
 
 #[test]
 fn a_request_that_times_out_is_dropped_on_its_thread() {
-    struct SilentFeed(mpsc::Sender<()>);
-    struct SendOnDrop<'a>(&'a mpsc::Sender<()>);
-    impl Drop for SendOnDrop<'_> {
-        fn drop(&mut self) {
-            _ = self.0.send(());
-        }
-    }
-    impl Feed for SilentFeed {
-        async fn latest(&self, _: String, _: String, _: String) -> Result<FeedLatest, BoxError> {
-            let _request = SendOnDrop(&self.0);
-            pending().await
-        }
-    }
-
-    let (sender, dropped) = mpsc::channel();
-    let feed = OnThreads::new(SilentFeed(sender), 1);
+    let fake = FakeFeed::silent();
+    let feed = OnThreads::new(fake.clone(), 1);
     assert_eq!(reasons(&view_of(&["A"], SHORT, &feed)), [("A", Reason::TimedOut)]);
-    assert_eq!(dropped.recv_timeout(Duration::from_secs(30)), Ok(()));
+    assert!(eventually(|| fake.ended() == 1));
 }
 
 #[test]
 fn one_thread_for_each_venue_is_enough_for_each_caller() {
-    let (feed, venues) = (gated_feed(&Arc::default(), 4), ["A", "B", "C"].map(venue));
+    let (feed, venues) = (OnThreads::new(gated_at_b(&Gate::default()), 4), ["A", "B", "C"].map(venue));
     thread::scope(|scope| {
         for _ in 0..4 {
             // The calls are made here and awaited there, so their futures have to be Send.
@@ -172,21 +139,16 @@ fn one_thread_for_each_venue_is_enough_for_each_caller() {
 }
 
 /// Never answers for the symbol HALTED. For a symbol that's a number, it blocks for 20 ms and bids that.
-struct NumberFeed;
-
-impl Feed for NumberFeed {
-    async fn latest(&self, _: String, _: String, symbol: String) -> Result<FeedLatest, BoxError> {
-        if symbol == "HALTED" {
-            return pending().await;
-        }
-        thread::sleep(Duration::from_millis(20));
-        Ok(quote((symbol.parse()?, 1), (1_000, 1), Duration::ZERO))
+fn number_or_halted(request: &Request) -> Reply {
+    if request.symbol == "HALTED" {
+        return Reply::Silent;
     }
+    block_and_bid_symbol(Duration::from_millis(20), request)
 }
 
 #[test]
 fn a_venue_that_has_just_timed_out_counts_in_the_next_call() {
-    let (feed, venues) = (OnThreads::new(NumberFeed, 1), [venue("A")]);
+    let (feed, venues) = (OnThreads::new(FakeFeed::new(number_or_halted), 1), [venue("A")]);
     for _ in 0..20 {
         let silent = block_on(best_bid_offer("HALTED", &venues, MAX_AGE, Micros::from_millis(5), &feed));
         let next = block_on(best_bid_offer("100", &venues, MAX_AGE, LONG, &feed));
@@ -197,7 +159,7 @@ fn a_venue_that_has_just_timed_out_counts_in_the_next_call() {
 
 #[test]
 fn a_healthy_venue_counts_when_there_are_more_calls_than_threads() {
-    let (feed, venues) = (OnThreads::new(NumberFeed, 4), [venue("A")]);
+    let (feed, venues) = (OnThreads::new(FakeFeed::new(number_or_halted), 4), [venue("A")]);
     thread::scope(|scope| {
         for _ in 0..6 {
             let call = best_bid_offer("100", &venues, MAX_AGE, LONG, &feed);
@@ -206,20 +168,16 @@ fn a_healthy_venue_counts_when_there_are_more_calls_than_threads() {
     });
 }
 
-/// Answers as `NumberFeed` does, and records the most requests that have blocked at once for venue A.
-struct WatchedFeed {
-    running: AtomicUsize,
-    peak: Arc<AtomicUsize>,
-}
-
-impl Feed for WatchedFeed {
-    async fn latest(&self, venue: String, host: String, symbol: String) -> Result<FeedLatest, BoxError> {
-        let weight = usize::from(venue == "A" && symbol != "HALTED");
-        self.peak.fetch_max(self.running.fetch_add(weight, SeqCst) + weight, SeqCst);
-        let answer = NumberFeed.latest(venue, host, symbol).await;
-        self.running.fetch_sub(weight, SeqCst);
-        answer
-    }
+/// Replies as `number_or_halted` does, and keeps in `peak` the most requests that have blocked at once for A.
+fn watching_a(peak: Arc<AtomicUsize>) -> FakeFeed {
+    let running = AtomicUsize::new(0);
+    FakeFeed::new(move |request| {
+        let weight = usize::from(request.venue == "A" && request.symbol != "HALTED");
+        peak.fetch_max(running.fetch_add(weight, SeqCst) + weight, SeqCst);
+        let reply = number_or_halted(request);
+        running.fetch_sub(weight, SeqCst);
+        reply
+    })
 }
 
 /// What a caller does before the call that's checked.
@@ -253,7 +211,7 @@ fn a_venue_that_can_answer_in_time_counts_whatever_other_calls_have_done() {
         for limit in [1, 2, 4] {
             for callers in [1, limit, limit + 1, 3 * limit] {
                 let peak = Arc::new(AtomicUsize::new(0));
-                let feed = &OnThreads::new(WatchedFeed { running: 0.into(), peak: peak.clone() }, limit);
+                let feed = &OnThreads::new(watching_a(peak.clone()), limit);
                 thread::scope(|scope| {
                     // Each caller asks for a different symbol, so it would notice another's answer.
                     for price in 1..=callers as i64 {

@@ -21,7 +21,7 @@ const TIMEOUT: Micros = Micros::from_millis(500);
 /// Counts the requests that are under way. GARBLED panics while it holds the lock, which poisons it, so
 /// SILENT panics in turn when its request is dropped.
 #[derive(Default)]
-struct CountingFeed(Mutex<usize>);
+struct PoisonsItsLock(Mutex<usize>);
 
 struct UnderWay<'a>(&'a Mutex<usize>);
 
@@ -31,7 +31,7 @@ impl Drop for UnderWay<'_> {
     }
 }
 
-impl Feed for CountingFeed {
+impl Feed for PoisonsItsLock {
     async fn latest(&self, venue: String, _: String, _: String) -> Result<FeedLatest, BoxError> {
         match venue.as_str() {
             "SILENT" => {
@@ -51,7 +51,8 @@ impl Feed for CountingFeed {
 #[test]
 fn a_request_that_panics_as_it_is_dropped_costs_only_its_venue() {
     let venues = ["SILENT", "GARBLED", "IEX"].map(venue);
-    let view = block_on(best_bid_offer("ACME", &venues, MAX_AGE, TIMEOUT, &CountingFeed::default())).unwrap();
+    let view =
+        block_on(best_bid_offer("ACME", &venues, MAX_AGE, TIMEOUT, &PoisonsItsLock::default())).unwrap();
     assert_eq!(view.bid.unwrap().venues, ["IEX"]);
     assert_eq!(
         view.excluded,

@@ -3,10 +3,8 @@
 mod support;
 
 use desk::{quote, venue, SimulatedFeed};
-use nbbo::stet::{block_on, BoxError, Error, Micros};
+use nbbo::stet::{block_on, Error, Micros};
 use nbbo::*;
-use std::future::pending;
-use std::sync::{Arc, RwLock};
 use std::thread;
 use std::time::Duration;
 use support::*;
@@ -62,25 +60,20 @@ fn a_refusal_says_why() {
     }
 }
 
-/// Bids 100 for a share of anything, except that venue B has the trouble that a symbol names.
-#[derive(Default)]
-struct TroubledFeed {
-    /// BLOCKS waits for this.
-    gate: Arc<RwLock<()>>,
-}
-
-impl Feed for TroubledFeed {
-    async fn latest(&self, venue: String, _: String, symbol: String) -> Result<FeedLatest, BoxError> {
-        match (venue.as_str(), symbol.as_str()) {
-            ("B", "ERRS") => return Err("connection refused".into()),
-            ("B", "PANICS") => panic!("can't parse the quote"),
-            ("B", "GARBLED") => return Ok(quote((105, 0), (110, 1), Duration::ZERO)),
-            ("B", "SILENT") => return pending().await,
-            ("B", "BLOCKS") => drop(self.gate.read()),
-            _ => {}
+/// Bids 100 for a share of anything, except that venue B has the trouble that a symbol names. For BLOCKS, it
+/// blocks at the gate.
+fn troubled_at_b(gate: Gate) -> FakeFeed {
+    FakeFeed::new(move |request| {
+        if request.venue == "B" {
+            if let Some(trouble) = trouble_named(&request.symbol) {
+                return trouble;
+            }
+            if request.symbol == "BLOCKS" {
+                gate.pass();
+            }
         }
-        Ok(quote((100, 1), (110, 1), Duration::ZERO))
-    }
+        Reply::quote((100, 1), (110, 1))
+    })
 }
 
 /// Values two shares of each troubled symbol, and then of a healthy one.
@@ -99,36 +92,22 @@ fn check_that_b_is_lost_only_for(troubles: &[(&str, Reason)], feed: &impl Feed) 
 
 #[test]
 fn a_venue_that_fails_for_one_symbol_is_left_out_of_that_symbol_alone() {
-    let troubles = [
-        ("ERRS", Reason::Unavailable("connection refused".into())),
-        ("PANICS", Reason::Unavailable("its feed panicked".into())),
-        ("GARBLED", Reason::InvalidQuote),
-        ("SILENT", Reason::TimedOut),
-    ];
-    check_that_b_is_lost_only_for(&troubles, &TroubledFeed::default());
-    check_that_b_is_lost_only_for(&troubles, &OnThreads::new(TroubledFeed::default(), 5));
+    let feed = troubled_at_b(Gate::default());
+    check_that_b_is_lost_only_for(&troubles(), &feed);
+    check_that_b_is_lost_only_for(&troubles(), &OnThreads::new(feed, 5));
 }
 
 #[test]
 fn with_a_thread_for_each_holding_a_feed_that_blocks_costs_only_that_symbol() {
-    let gate = Arc::<RwLock<()>>::default();
-    let (feed, _closed) = (OnThreads::new(TroubledFeed { gate: gate.clone() }, 3), gate.write().unwrap());
+    let gate = Gate::default();
+    let (feed, _closed) = (OnThreads::new(troubled_at_b(gate.clone()), 3), gate.close());
     check_that_b_is_lost_only_for(&[("BLOCKS", Reason::TimedOut), ("SILENT", Reason::TimedOut)], &feed);
-}
-
-/// For a symbol that's a number, this blocks for a moment and bids that.
-struct NumberFeed;
-
-impl Feed for NumberFeed {
-    async fn latest(&self, _: String, _: String, symbol: String) -> Result<FeedLatest, BoxError> {
-        thread::sleep(Duration::from_millis(2));
-        Ok(quote((symbol.parse()?, 1), (1_000, 1), Duration::ZERO))
-    }
 }
 
 #[test]
 fn portfolios_that_are_valued_at_once_each_get_their_own_prices() {
-    let (feed, venues) = (&OnThreads::new(NumberFeed, 4), &["A", "B"].map(venue));
+    let fake = FakeFeed::new(|request| block_and_bid_symbol(Duration::from_millis(2), request));
+    let (feed, venues) = (&OnThreads::new(fake, 4), &["A", "B"].map(venue));
     thread::scope(|scope| {
         for first in [100, 200, 300, 400] {
             scope.spawn(move || {

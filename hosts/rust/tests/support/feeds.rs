@@ -1,10 +1,10 @@
 //! The fake feeds that the tests share.
 
 use desk::{quote, sleep};
-use nbbo::{stet::BoxError, Feed, FeedLatest};
+use nbbo::{stet::BoxError, Feed, FeedLatest, Reason};
 use std::future::{pending, poll_fn};
 use std::sync::atomic::{AtomicUsize, Ordering::SeqCst};
-use std::sync::{mpsc, Arc, Mutex};
+use std::sync::{mpsc, Arc, Mutex, RwLock, RwLockWriteGuard};
 use std::task::{Poll, Waker};
 use std::thread;
 use std::time::{Duration, Instant};
@@ -79,6 +79,11 @@ impl FakeFeed {
         self.requests.lock().unwrap().len()
     }
 
+    /// The requests that have been made and that pass the test, oldest first.
+    pub fn requests_where(&self, test: impl Fn(&Request) -> bool) -> Vec<Request> {
+        self.requests.lock().unwrap().iter().filter(|request| test(request)).cloned().collect()
+    }
+
     /// How many requests have finished or been dropped.
     pub fn ended(&self) -> usize {
         self.ended.load(SeqCst)
@@ -111,6 +116,52 @@ impl Drop for CountOnDrop<'_> {
     fn drop(&mut self) {
         self.0.fetch_add(1, SeqCst);
     }
+}
+
+/// Lets a script block its thread until the test is ready. It starts out open.
+#[derive(Clone, Default)]
+pub struct Gate(Arc<RwLock<()>>);
+
+impl Gate {
+    /// It opens again when the result is dropped.
+    pub fn close(&self) -> RwLockWriteGuard<'_, ()> {
+        self.0.write().unwrap()
+    }
+
+    /// Blocks while it's closed.
+    pub fn pass(&self) {
+        drop(self.0.read());
+    }
+}
+
+/// Symbols that each name a trouble, with the reason that the library gives for it.
+pub fn troubles() -> [(&'static str, Reason); 5] {
+    [
+        ("DOWN", Reason::Unavailable("down".into())),
+        ("ERRS", Reason::Unavailable("connection refused".into())),
+        ("PANICS", Reason::Unavailable("its feed panicked".into())),
+        ("SILENT", Reason::TimedOut),
+        ("GARBLED", Reason::InvalidQuote),
+    ]
+}
+
+/// The reply of a host that has the trouble that this symbol names, if it names one.
+pub fn trouble_named(symbol: &str) -> Option<Reply> {
+    match symbol {
+        "DOWN" => Some(Reply::down()),
+        "ERRS" => Some(Reply::Errs("connection refused")),
+        "PANICS" => Some(Reply::Panics),
+        "SILENT" => Some(Reply::Silent),
+        "GARBLED" => Some(Reply::quote((105, 0), (110, 1))),
+        _ => None,
+    }
+}
+
+/// Blocks for this long, and then bids the number that the symbol spells. So a caller that has its own
+/// symbol would notice another's answer.
+pub fn block_and_bid_symbol(time: Duration, request: &Request) -> Reply {
+    thread::sleep(time);
+    Reply::quote((request.symbol.parse().expect("the symbol is a number"), 1), (1_000, 1))
 }
 
 /// Bids 100 for 10 shares at every host, after the same delay. One thread wakes all of its requests, as an

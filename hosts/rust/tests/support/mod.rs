@@ -12,6 +12,8 @@ pub use polling::*;
 use desk::venue;
 use nbbo::{Best, Position, Venue};
 use std::sync::{Mutex, PoisonError};
+use std::thread;
+use std::time::{Duration, Instant};
 
 pub fn venue_with_backup(name: &str) -> Venue {
     let main = venue(name);
@@ -35,4 +37,16 @@ pub fn alone<T>(work: impl FnOnce() -> T) -> T {
     static TURN: Mutex<()> = Mutex::new(());
     let _turn = TURN.lock().unwrap_or_else(PoisonError::into_inner);
     work()
+}
+
+/// Waits for something that another thread is about to do, and returns false if it never does.
+pub fn eventually(has_happened: impl Fn() -> bool) -> bool {
+    let started = Instant::now();
+    while !has_happened() {
+        if started.elapsed() > Duration::from_secs(30) {
+            return false;
+        }
+        thread::yield_now();
+    }
+    true
 }
