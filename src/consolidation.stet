@@ -294,7 +294,7 @@ pub fn depth(replies: [Reply], side: Side, now: Moment, max_age: Duration) -> Li
 fn judge(reply: Reply, now: Moment, max_age: Duration) -> Standing {
   reason = match screening.screen(reply.main, now, max_age) {
     :fresh(quote) => return :on_main(quote)
-    :left_out(why) => why
+    :rejected(why) => why
   }
 
   if reply.backup is some(answer) and screening.screen(answer, now, max_age) is :fresh(quote) {
@@ -305,6 +305,6 @@ fn judge(reply: Reply, now: Moment, max_age: Duration) -> Standing {
 }
 
 fn judge_backup(reply: Reply, now: Moment, max_age: Duration) -> FailingBackup? {
-  :left_out(reason) = screening.screen(try reply.backup, now, max_age) else return none
+  :rejected(reason) = screening.screen(try reply.backup, now, max_age) else return none
   FailingBackup { venue: reply.venue, reason }
 }

@@ -13,7 +13,7 @@ pub data Venue {
 // One side of a venue's quote.
 //
 // Neither this nor Quote has a ranged type or a Moment, because a value outside its type aborts the
-// whole call. One that breaks Feed's guarded claim only costs its own venue.
+// whole call. One that breaks Feed's guarded claim only costs that answer.
 pub data Level {
   // In ticks, from 1 to `max_price`.
   price: Int,

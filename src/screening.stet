@@ -1,11 +1,11 @@
-// Decides whether a venue's answer counts, and if not, why.
+// Decides whether one host's answer counts, and if not, why.
 
 import ./feed { Feed, Quote }
 
 // How asking a feed ended.
 pub type Answer = Feed.latest where if it is :quote(quote) { quote.is_sane() }
 
-// Why a venue was left out.
+// Why a host's answer doesn't count.
 pub type Reason =
   // Its quote is older than the staleness limit. This holds the quote's age.
   | stale(Duration)
@@ -18,7 +18,8 @@ pub type Reason =
   // Its feed had no quote. This holds the feed's explanation.
   | unavailable(Text)
 
-pub type Verdict = fresh(Quote) | left_out(Reason)
+// Whether one host's answer counts. Its venue may still count by another host.
+pub type Verdict = fresh(Quote) | rejected(Reason)
 
 spec fn age_in_micros(quote: Quote, now: Moment) -> Int { now.micros() - quote.unix_micros }
 
@@ -48,17 +49,17 @@ pub spec fn is_true_reason(
 pub fn screen(answer: Answer, now: Moment, max_age: Duration) -> Verdict {
   claim match result {
     :fresh(quote) => fresh_quote(answer, now, max_age) == quote
-    :left_out(reason) =>
+    :rejected(reason) =>
       fresh_quote(answer, now, max_age) is none and is_true_reason(reason, answer, now, max_age)
   }
 
   match answer {
     :quote(quote) => screen_age(quote, now, max_age)
-    :unavailable(why) => :left_out(:unavailable(why))
-    :malformed => :left_out(:invalid_quote)
+    :unavailable(why) => :rejected(:unavailable(why))
+    :malformed => :rejected(:invalid_quote)
     // A wait that begins after the deadline is canceled. So is one whose caller has gone, but
     // nobody sees that result.
-    :timed_out | :canceled => :left_out(:timed_out)
+    :timed_out | :canceled => :rejected(:timed_out)
   }
 }
 
@@ -66,7 +67,7 @@ fn screen_age(quote: Quote, now: Moment, max_age: Duration) -> Verdict {
   quoted_at =
     Moment.checked_from_micros(quote.unix_micros) else panic("a sane quote's time is in range")
   age = now - quoted_at
-  if age > max_age { return :left_out(:stale(age)) }
-  if -age > max_age { return :left_out(:future_dated(-age)) }
+  if age > max_age { return :rejected(:stale(age)) }
+  if -age > max_age { return :rejected(:future_dated(-age)) }
   :fresh(quote)
 }

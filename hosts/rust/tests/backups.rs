@@ -109,7 +109,7 @@ fn a_backup_that_hangs_does_not_take_its_main_hosts_threads() {
 }
 
 #[test]
-fn a_thread_for_each_holding_is_enough_when_the_main_host_hangs_for_all_of_them() {
+fn a_main_host_that_hangs_for_every_holding_leaves_them_all_on_the_backup() {
     let gate = Gate::default();
     let (feed, _closed) = (OnThreads::new(gated_at("b.example", gate.clone()), 3), gate.close());
     let positions = ["ACME", "BOLT", "CORK"].map(|symbol| position(symbol, 500));

@@ -121,7 +121,7 @@ fn a_request_that_times_out_is_dropped_on_its_thread() {
 }
 
 #[test]
-fn one_thread_for_each_venue_is_enough_for_each_caller() {
+fn callers_on_several_threads_get_every_answer_call_after_call() {
     let (feed, venues) = (OnThreads::new(gated_at_b(&Gate::default()), 4), ["A", "B", "C"].map(venue));
     thread::scope(|scope| {
         for _ in 0..4 {

@@ -98,7 +98,7 @@ fn a_venue_that_fails_for_one_symbol_is_left_out_of_that_symbol_alone() {
 }
 
 #[test]
-fn with_a_thread_for_each_holding_a_feed_that_blocks_costs_only_that_symbol() {
+fn under_on_threads_a_feed_that_blocks_for_one_symbol_costs_only_that_symbol() {
     let gate = Gate::default();
     let (feed, _closed) = (OnThreads::new(troubled_at_b(gate.clone()), 3), gate.close());
     check_that_b_is_lost_only_for(&[("BLOCKS", Reason::TimedOut), ("SILENT", Reason::TimedOut)], &feed);
