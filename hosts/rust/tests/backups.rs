@@ -54,6 +54,20 @@ fn trouble_at_the_backup_is_listed_and_costs_nothing_but_the_wait() {
 }
 
 #[test]
+fn a_backup_with_one_bad_side_does_not_stand_in_for_a_main_host_that_is_down() {
+    let feed = FakeFeed::new(|request| match request.host.as_str() {
+        "a.example" => Reply::down(),
+        "backup.a.example" => Reply::quote((105, 10), (106, 0)),
+        _ => Reply::bid(100, 10),
+    });
+    let (venues, max_age) = ([venue_with_backup("A"), venue("B")], Micros::from_secs(2));
+    let view = block_on(best_bid_offer("ACME", &venues, max_age, Micros::from_millis(250), &feed)).unwrap();
+    assert_eq!(view.bid, best(100, 10, &["B"]));
+    assert_eq!(view.excluded, [Exclusion { venue: "A".into(), reason: Reason::Unavailable("down".into()) }]);
+    assert_eq!(view.failing_backups, [FailingBackup { venue: "A".into(), reason: Reason::InvalidQuote }]);
+}
+
+#[test]
 fn a_portfolio_falls_back_for_just_the_symbols_in_trouble() {
     let symbols = troubles().map(|(symbol, _)| symbol).into_iter().chain(["ACME"]);
     let positions: Vec<_> = symbols.map(|symbol| position(symbol, 500)).collect();

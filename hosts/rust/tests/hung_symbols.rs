@@ -75,6 +75,26 @@ fn after_two_requests_hang_their_symbol_is_not_asked_for_until_they_end() {
     assert_eq!(asked_for_s0(&slow), 3);
 }
 
+#[test]
+fn a_symbol_that_hangs_at_the_main_host_is_still_asked_for_at_the_backup() {
+    let is_main = |request: &Request| request.host == venue("A").host;
+    let fake = FakeFeed::new(move |request| {
+        if !is_main(request) {
+            return Reply::bid(99, 10);
+        }
+        thread::sleep(Duration::from_secs(30));
+        Reply::bid(100, 10)
+    });
+    let (feed, venues) = (OnThreads::new(fake.clone(), 4), [venue_with_backup("A")]);
+    for call in 1..=4 {
+        let view = block_on(best_bid_offer("ACME", &venues, MAX_AGE, TIMEOUT, &feed)).unwrap();
+        assert_eq!(view.bid, best(99, 10, &["A"]), "call {call}");
+        assert_eq!(view.on_backup, [Fallback { venue: "A".into(), reason: Reason::TimedOut }]);
+    }
+    let at_backup = fake.requests_where(|request| !is_main(request));
+    assert_eq!((fake.requests_where(is_main).len(), at_backup.len()), (2, 4));
+}
+
 /// A host of venue A, and a symbol.
 type Target = (&'static str, &'static str);
 
@@ -239,6 +259,24 @@ fn giving_up_on_a_hung_symbol_costs_no_other_request_its_turn() {
 
     drop(start(ask(&feed, HUNG)));
     stalls.end(targets[0], 1);
+    assert_eq!([stalls.blocked(targets[1], 1), stalls.blocked(targets[2], 0)], [1, 0]);
+}
+
+#[test]
+fn giving_up_on_a_request_whose_symbol_hung_while_it_waited_costs_no_other_its_turn() {
+    let (stalls, targets) = (Stalls::default(), ["1", "2", "3", "4"].map(|symbol| ("main", symbol)));
+    let feed = OnThreads::new(stalls.clone(), 3);
+    let (hung, _first) = (block(2, HUNG, &stalls, &feed), block(1, targets[0], &stalls, &feed));
+    let early = start(ask(&feed, HUNG));
+    let _others = [targets[1], targets[2], targets[3]].map(|target| start(ask(&feed, target)));
+
+    // These two had threads, so giving up on them does let the newest go next.
+    drop(hung);
+    stalls.end(targets[0], 1);
+    assert_eq!(stalls.blocked(targets[3], 1), 1);
+
+    drop(early);
+    stalls.end(targets[3], 1);
     assert_eq!([stalls.blocked(targets[1], 1), stalls.blocked(targets[2], 0)], [1, 0]);
 }
 

@@ -95,6 +95,36 @@ fn waiting_requests_take_turns_but_the_newest_goes_first_after_a_caller_gives_up
     }
 }
 
+/// Every host blocks for 600 ms, so one thread can answer one request within the timeout, but not two.
+fn view_when_one_request_fits(venues: &[Venue], max_threads_per_host: usize) -> Nbbo {
+    let slow = FakeFeed::new(|_| {
+        thread::sleep(Duration::from_millis(600));
+        Reply::bid(100, 10)
+    });
+    let feed = OnThreads::new(slow, max_threads_per_host);
+    block_on(best_bid_offer("ACME", venues, Micros::from_secs(10), Micros::from_secs(1), &feed)).unwrap()
+}
+
+#[test]
+fn venues_that_share_a_host_each_have_their_own_threads() {
+    let venues = ["A", "B"].map(|name| Venue { host: "vendor.example".into(), ..venue(name) });
+    let view = view_when_one_request_fits(&venues, 1);
+    assert_eq!((view.bid, view.excluded), (best(100, 20, &["A", "B"]), vec![]));
+}
+
+#[test]
+fn a_backup_that_is_also_the_main_host_shares_its_threads() {
+    let venues = [Venue { backup: Some(venue("A").host), ..venue("A") }];
+    let timed_out = FailingBackup { venue: "A".into(), reason: Reason::TimedOut };
+    for (threads, failing) in [(1, vec![timed_out]), (2, vec![])] {
+        let view = view_when_one_request_fits(&venues, threads);
+        assert_eq!(
+            (view.bid, view.on_backup, view.failing_backups),
+            (best(100, 10, &["A"]), vec![], failing)
+        );
+    }
+}
+
 #[test]
 #[should_panic(expected = "at least one thread")]
 fn a_limit_of_no_threads_is_refused() {

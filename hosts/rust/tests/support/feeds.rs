@@ -1,7 +1,7 @@
 //! The fake feeds that the tests share.
 
 use desk::{quote, sleep};
-use nbbo::{stet::BoxError, Feed, FeedLatest, Reason};
+use nbbo::{stet::BoxError, Feed, FeedLatest, Quote, Reason};
 use std::future::{pending, poll_fn};
 use std::sync::atomic::{AtomicUsize, Ordering::SeqCst};
 use std::sync::{mpsc, Arc, Mutex, RwLock, RwLockWriteGuard};
@@ -31,6 +31,14 @@ impl Reply {
     /// A new quote. Each side is a price and a size.
     pub fn quote(bid: (i64, i64), offer: (i64, i64)) -> Self {
         Self::Says(quote(bid, offer, Duration::ZERO))
+    }
+
+    /// A new quote that has no offer.
+    pub fn bid(price: i64, size: i64) -> Self {
+        let FeedLatest::Quote(both) = quote((price, size), (price, size), Duration::ZERO) else {
+            unreachable!()
+        };
+        Self::Says(FeedLatest::Quote(Quote { offer: None, ..both }))
     }
 
     /// Bids 100 for 10 shares, and offers 10 at 101.
