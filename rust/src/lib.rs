@@ -1,20 +1,15 @@
 //! Builds the best bid and offer from the quotes of several venues, and values portfolios by them.
 //!
-//! This is a thin layer over `stet_nbbo`, the crate that Stet generates. That crate ends the whole call
-//! if a feed returns an error or panics, before any Stet code can see it, so those are caught here.
-//! So is a panic in a caller's waker, which would end a thread that other calls need.
+//! This is a thin layer over `stet_nbbo`, the crate that Stet generates. It keeps an error or a panic in one
+//! feed or executor from harming the rest, and adds [`OnThreads`] for feeds that block.
 
 #![forbid(unsafe_code)]
 
 mod on_threads;
+mod panics;
 
-use std::future::{poll_fn, Future};
-use std::mem;
-use std::panic::{catch_unwind, AssertUnwindSafe};
-use std::pin::{pin, Pin};
-use std::sync::Arc;
-use std::task::{Context, Poll, Wake, Waker};
-use stet_nbbo::stet::{BoxError, Error, Micros};
+use panics::{with_contained_waker, ContainedFeed};
+use stet_nbbo::stet::{Error, Micros};
 
 pub use on_threads::OnThreads;
 pub use stet_nbbo::{mirror, stet, MAX_POSITION, MAX_PRICE, MAX_REQUESTS};
@@ -39,7 +34,8 @@ pub async fn best_bid_offer(
     timeout: Micros,
     feed: &impl Feed,
 ) -> Result<Nbbo, Error<BadRequest>> {
-    with_contained_waker(stet_nbbo::best_bid_offer(symbol, venues, max_age, timeout, &Contained(feed))).await
+    let feed = ContainedFeed(feed);
+    with_contained_waker(stet_nbbo::best_bid_offer(symbol, venues, max_age, timeout, &feed)).await
 }
 
 /// Nets the positions, asks every venue about every holding at once, and returns each holding's view, mark
@@ -54,68 +50,6 @@ pub async fn value_portfolio(
     timeout: Micros,
     feed: &impl Feed,
 ) -> Result<Valuation, Error<BadPortfolio>> {
-    let feed = Contained(feed);
+    let feed = ContainedFeed(feed);
     with_contained_waker(stet_nbbo::value_portfolio(positions, venues, max_age, timeout, &feed)).await
-}
-
-/// A feed that never returns an error or panics.
-struct Contained<'a, F>(&'a F);
-
-impl<F: Feed> Feed for Contained<'_, F> {
-    async fn latest(&self, venue: String, host: String, symbol: String) -> Result<FeedLatest, BoxError> {
-        // The call is inside the block, since a feed can also panic before it returns its future.
-        let mut request = Request(Some(Box::pin(async {
-            let answer = self.0.latest(venue, host, symbol).await;
-            answer.unwrap_or_else(|error| FeedLatest::Unavailable(error.to_string()))
-        })));
-        Ok(poll_fn(|context| request.poll(context)).await)
-    }
-}
-
-/// A feed's request, which never panics as it's polled or dropped. It's only empty during the drop.
-struct Request<F>(Option<Pin<Box<F>>>);
-
-impl<F: Future<Output = FeedLatest>> Request<F> {
-    fn poll(&mut self, context: &mut Context) -> Poll<FeedLatest> {
-        let request = self.0.as_mut().expect("it hasn't been dropped");
-        unless_it_panics(|| request.as_mut().poll(context))
-            .unwrap_or_else(|| Poll::Ready(FeedLatest::Unavailable("its feed panicked".into())))
-    }
-}
-
-impl<F> Drop for Request<F> {
-    fn drop(&mut self) {
-        unless_it_panics(|| drop(self.0.take()));
-    }
-}
-
-/// Awaits a future that's woken from a shared thread, such as the one that ends every call's timeouts.
-async fn with_contained_waker<T>(future: impl Future<Output = T>) -> T {
-    let mut future = pin!(future);
-    poll_fn(|context| {
-        let waker = Waker::from(Arc::new(ContainedWaker(Some(context.waker().clone()))));
-        future.as_mut().poll(&mut Context::from_waker(&waker))
-    })
-    .await
-}
-
-/// A caller's waker, which never panics as it's woken or dropped. It's only empty during the drop.
-struct ContainedWaker(Option<Waker>);
-
-impl Wake for ContainedWaker {
-    fn wake(self: Arc<Self>) {
-        unless_it_panics(|| self.0.as_ref().map(Waker::wake_by_ref));
-    }
-}
-
-impl Drop for ContainedWaker {
-    fn drop(&mut self) {
-        unless_it_panics(|| drop(self.0.take()));
-    }
-}
-
-fn unless_it_panics<T>(code: impl FnOnce() -> T) -> Option<T> {
-    // What a panic carries is the caller's too, and dropping it may start another.
-    let discard = |payload| catch_unwind(AssertUnwindSafe(|| drop(payload))).map_err(mem::forget);
-    catch_unwind(AssertUnwindSafe(code)).map_err(discard).ok()
 }

@@ -1,6 +1,7 @@
 //! Keeps a feed that blocks from holding up the call and the other venues.
 
-use crate::{with_contained_waker, Contained, Feed, FeedLatest};
+use crate::panics::{with_contained_waker, ContainedFeed};
+use crate::{Feed, FeedLatest};
 use std::collections::{BTreeMap, HashMap, HashSet};
 use std::future::{poll_fn, Future};
 use std::io;
@@ -153,7 +154,7 @@ impl<F: Feed + Send + Sync + 'static> Pool<F> {
 
     /// Runs the lane's requests on this thread, until none is waiting.
     fn serve(self: Arc<Self>) {
-        let feed = Contained(&*self.feed);
+        let feed = ContainedFeed(&*self.feed);
         loop {
             let Some((number, job)) = self.lane.lock().unwrap().next_job() else { return };
             let request = feed.latest(self.venue.clone(), job.host.clone(), job.symbol.clone());
