@@ -1,16 +1,36 @@
 //! Keeps a feed that blocks from holding up the call and the other venues.
+//!
+//! A [`Request`] is always in one [`State`]. These are all the steps that it can take:
+//!
+//! | When                  | In                     | From                    | To                 |
+//! |-----------------------|------------------------|-------------------------|--------------------|
+//! | Its caller asks       | `Host::submit`         |                         | Waiting or Held    |
+//! | Its turn comes        | `Schedule::start_next` | Waiting                 | Running or Held    |
+//! | Its symbol recovers   | `Host::finish`         | Held                    | Waiting            |
+//! | The feed answers      | `Host::finish`         | Running                 | Answered           |
+//! | Its caller reads that | `Request::poll_answer` | Answered                | Ended              |
+//! | Its caller gives up   | `Schedule::give_up`    | Waiting, Held, Answered | Ended              |
+//! | Its caller gives up   | `Schedule::give_up`    | Running                 | Abandoned          |
+//! | It frees its thread   | `Host::finish`         | Abandoned               | Ended              |
+//!
+//! A host's schedule is locked before any request's state, and nothing is woken while either is locked.
 
 use crate::panics::{with_contained_waker, ContainedFeed};
 use crate::{Feed, FeedLatest};
-use std::collections::{BTreeMap, HashMap, HashSet};
+use std::collections::{BTreeMap, HashMap};
 use std::future::{poll_fn, Future};
 use std::io;
 use std::mem;
 use std::pin::pin;
-use std::sync::{Arc, Mutex};
+use std::sync::{Arc, Mutex, MutexGuard};
 use std::task::{Context, Poll, Waker};
 use std::thread;
 use stet_nbbo::stet::{block_on, BoxError};
+
+/// A symbol is hung at a host while this many of its requests there are abandoned.
+const ABANDONED_TO_HANG: usize = 2;
+
+type Answer = Result<FeedLatest, BoxError>;
 
 /// Runs a feed's requests on other threads, so that they may block.
 ///
@@ -18,53 +38,8 @@ use stet_nbbo::stet::{block_on, BoxError};
 pub struct OnThreads<F> {
     feed: Arc<F>,
     max_threads_per_host: usize,
-    pools: Mutex<HashMap<Route, Arc<Pool<F>>>>,
-}
-
-/// A venue and one of its hosts. If the two hosts shared threads, one that hung would cost the venue both.
-type Route = (String, String);
-
-/// What one route's threads share.
-struct Pool<F> {
-    feed: Arc<F>,
-    venue: String,
-    max_threads: usize,
-    lane: Mutex<Lane>,
-}
-
-/// A symbol isn't asked for while this many of its requests are blocked with nobody waiting for them.
-const ABANDONED_TO_HOLD: usize = 2;
-
-/// Jobs by number, so oldest first. A portfolio may withdraw thousands at once, too many to search for each.
-type Queue = BTreeMap<u64, Arc<Job>>;
-
-/// One route's threads, and the requests that are waiting for them. A thread only ends if there are none.
-#[derive(Default)]
-struct Lane {
-    threads: usize,
-    waiting: Queue,
-    /// The numbers of the jobs that have a thread, and whose callers haven't given up.
-    awaited: HashSet<u64>,
-    /// By symbol, for those that have abandoned jobs.
-    hangs: HashMap<String, Hang>,
-    next_number: u64,
-    /// Whether a caller has given up since a thread last took a job. A held symbol's caller doesn't count.
-    is_behind: bool,
-}
-
-#[derive(Default)]
-struct Hang {
-    /// How many of the symbol's jobs still have a thread, though their callers have given up.
-    abandoned: usize,
-    /// Its jobs that wait for there to be fewer.
-    held: Queue,
-}
-
-struct Job {
-    host: String,
-    symbol: String,
-    answer: Slot<Result<FeedLatest, BoxError>>,
-    abandoned: Slot<()>,
+    /// By venue and host. If a venue's two hosts shared threads, one that hung would cost it both.
+    hosts: Mutex<HashMap<(String, String), Arc<Host<F>>>>,
 }
 
 impl<F> OnThreads<F> {
@@ -85,173 +60,283 @@ impl<F> OnThreads<F> {
     /// If `max_threads_per_host` is 0, since no venue could ever be asked.
     pub fn new(feed: F, max_threads_per_host: usize) -> Self {
         assert!(max_threads_per_host > 0, "each venue needs at least one thread");
-        Self { feed: Arc::new(feed), max_threads_per_host, pools: Mutex::default() }
+        Self { feed: Arc::new(feed), max_threads_per_host, hosts: Mutex::default() }
     }
 
-    fn pool(&self, venue: String, host: &str) -> Arc<Pool<F>> {
-        let mut pools = self.pools.lock().unwrap();
-        let pool = pools.entry((venue.clone(), host.into())).or_insert_with(|| {
-            let (feed, max_threads) = (self.feed.clone(), self.max_threads_per_host);
-            Arc::new(Pool { feed, venue, max_threads, lane: Mutex::default() })
+    fn host(&self, venue: String, name: String) -> Arc<Host<F>> {
+        let mut hosts = self.hosts.lock().unwrap();
+        let host = hosts.entry((venue, name)).or_insert_with_key(|key| {
+            let ((venue, name), feed, max_threads) =
+                (key.clone(), self.feed.clone(), self.max_threads_per_host);
+            Arc::new(Host { venue, name, feed, max_threads, schedule: Mutex::default() })
         });
-        pool.clone()
+        host.clone()
     }
 }
 
 impl<F: Feed + Send + Sync + 'static> Feed for OnThreads<F> {
     async fn latest(&self, venue: String, host: String, symbol: String) -> Result<FeedLatest, BoxError> {
-        let pool = self.pool(venue, &host);
-        let job = Job { host, symbol, answer: Slot::new(), abandoned: Slot::new() };
-        let mut ticket = pool.submit(Arc::new(job))?;
-        let answer = with_contained_waker(poll_fn(|context| ticket.job.answer.poll(context))).await;
-        ticket.is_answered = true;
-        answer
+        let host = self.host(venue, host);
+        let ticket = host.submit(symbol)?;
+        with_contained_waker(poll_fn(|context| ticket.request.poll_answer(context))).await
     }
 }
 
-/// A caller's interest in a job. Dropping it before the answer withdraws the job.
-struct Ticket<'a> {
-    lane: &'a Mutex<Lane>,
+struct Request {
+    /// Its place in line at its host.
     number: u64,
-    job: Arc<Job>,
-    is_answered: bool,
+    symbol: String,
+    state: Mutex<State>,
+    /// Woken when it's answered.
+    caller: WakerSlot,
+    /// Woken when it's abandoned.
+    thread: WakerSlot,
+}
+
+enum State {
+    /// It's in line for a thread.
+    Waiting,
+    /// It's kept out of that line while its symbol is hung.
+    Held,
+    /// It has a thread, and its caller is waiting.
+    Running,
+    /// It still has a thread, though its caller has given up.
+    Abandoned,
+    /// Its caller has yet to read this.
+    Answered(Answer),
+    /// It has no thread and no caller.
+    Ended,
+}
+
+impl Request {
+    fn new(number: u64, symbol: String) -> Self {
+        let (caller, thread) = Default::default();
+        Self { number, symbol, state: Mutex::new(State::Waiting), caller, thread }
+    }
+
+    fn state(&self) -> MutexGuard<'_, State> {
+        self.state.lock().unwrap()
+    }
+
+    /// Runs the feed's future on this thread. If the request is abandoned while that's waiting, it's dropped.
+    fn run(&self, future: impl Future<Output = Answer>) -> Option<Answer> {
+        let mut future = pin!(future);
+        block_on(poll_fn(|context| {
+            self.thread.register(context);
+            if matches!(*self.state(), State::Abandoned) {
+                return Poll::Ready(None);
+            }
+            future.as_mut().poll(context).map(Some)
+        }))
+    }
+
+    fn poll_answer(&self, context: &Context) -> Poll<Answer> {
+        self.caller.register(context);
+        let mut state = self.state();
+        match mem::replace(&mut *state, State::Ended) {
+            State::Answered(answer) => Poll::Ready(answer),
+            unanswered => {
+                *state = unanswered;
+                Poll::Pending
+            }
+        }
+    }
+}
+
+/// A caller's interest in a request. Dropping it before the answer is read gives up on the request.
+struct Ticket<'a> {
+    request: Arc<Request>,
+    schedule: &'a Mutex<Schedule>,
 }
 
 impl Drop for Ticket<'_> {
     fn drop(&mut self) {
-        if !self.is_answered {
-            self.lane.lock().unwrap().give_up(self.number, &self.job.symbol);
-            self.job.abandoned.fill(());
+        let was_read = matches!(*self.request.state(), State::Ended);
+        if !was_read {
+            self.schedule.lock().unwrap().give_up(&self.request);
+            self.request.thread.wake();
         }
     }
 }
 
-impl<F: Feed + Send + Sync + 'static> Pool<F> {
-    /// Queues a job, and starts a thread for it unless it's held.
-    fn submit(self: &Arc<Self>, job: Arc<Job>) -> io::Result<Ticket<'_>> {
-        let mut lane = self.lane.lock().unwrap();
-        let number = lane.next_number;
-        lane.next_number += 1;
-        if let Some(held) = lane.held(&job.symbol) {
-            held.insert(number, job.clone());
+/// One of a venue's hosts, with the threads that ask it.
+struct Host<F> {
+    venue: String,
+    name: String,
+    feed: Arc<F>,
+    max_threads: usize,
+    schedule: Mutex<Schedule>,
+}
+
+impl<F: Feed + Send + Sync + 'static> Host<F> {
+    fn submit(self: &Arc<Self>, symbol: String) -> io::Result<Ticket<'_>> {
+        let mut schedule = self.schedule.lock().unwrap();
+        let request = Arc::new(Request::new(schedule.next_number, symbol));
+        schedule.next_number += 1;
+        if schedule.is_hung(&request.symbol) {
+            schedule.hold(request.clone());
         } else {
-            self.add_thread(&mut lane)?;
-            lane.waiting.insert(number, job.clone());
+            self.add_thread(&mut schedule)?;
+            schedule.line_up(request.clone());
         }
-        Ok(Ticket { lane: &self.lane, number, job, is_answered: false })
+        Ok(Ticket { request, schedule: &self.schedule })
     }
 
-    /// Starts a thread, if the lane may have another. Each job that joins `waiting` needs this, since the
+    /// Starts a thread, if the host may have another. Each request that lines up needs this, since the
     /// threads that are there may all hang.
-    fn add_thread(self: &Arc<Self>, lane: &mut Lane) -> io::Result<()> {
-        if lane.threads < self.max_threads {
-            let pool = self.clone();
-            thread::Builder::new().spawn(move || pool.serve())?;
-            lane.threads += 1;
+    fn add_thread(self: &Arc<Self>, schedule: &mut Schedule) -> io::Result<()> {
+        if schedule.threads < self.max_threads {
+            let host = self.clone();
+            thread::Builder::new().spawn(move || host.serve())?;
+            schedule.threads += 1;
         }
         Ok(())
     }
 
-    /// Runs the lane's requests on this thread, until none is waiting.
+    /// Runs requests on this thread, until none is waiting.
     fn serve(self: Arc<Self>) {
         let feed = ContainedFeed(&*self.feed);
         loop {
-            let Some((number, job)) = self.lane.lock().unwrap().next_job() else { return };
-            let request = feed.latest(self.venue.clone(), job.host.clone(), job.symbol.clone());
-            let answer = run_until(&job.abandoned, request);
+            let Some(request) = self.schedule.lock().unwrap().start_next() else { return };
+            let answer =
+                request.run(feed.latest(self.venue.clone(), self.name.clone(), request.symbol.clone()));
+            self.finish(&request, answer);
+        }
+    }
 
-            let mut lane = self.lane.lock().unwrap();
-            for (number, released) in lane.finish(number, &job.symbol) {
-                _ = self.add_thread(&mut lane); // If none can be started, this thread is still there.
-                lane.waiting.insert(number, released);
+    /// Notes that a request has let go of its thread.
+    fn finish(self: &Arc<Self>, request: &Request, answer: Option<Answer>) {
+        let mut schedule = self.schedule.lock().unwrap();
+        let mut state = request.state();
+        match (&*state, answer) {
+            (State::Running, Some(answer)) => {
+                *state = State::Answered(answer);
+                drop((state, schedule));
+                request.caller.wake();
             }
-            drop(lane);
-            if let Some(answer) = answer {
-                job.answer.fill(answer);
+            (State::Abandoned, _) => {
+                *state = State::Ended;
+                drop(state);
+                for released in schedule.end_abandoned(&request.symbol).into_values() {
+                    _ = self.add_thread(&mut schedule); // If none can be started, this thread is still there.
+                    schedule.line_up(released);
+                }
             }
+            _ => unreachable!("a request runs until it's answered or abandoned"),
         }
     }
 }
 
-impl Lane {
-    /// Where the symbol's jobs are held, if it isn't to be asked for now.
-    fn held(&mut self, symbol: &str) -> Option<&mut Queue> {
-        let hang = self.hangs.get_mut(symbol)?;
-        (hang.abandoned >= ABANDONED_TO_HOLD).then_some(&mut hang.held)
+/// By number, so oldest first. A portfolio may withdraw thousands at once, too many to search for each.
+type Queue = BTreeMap<u64, Arc<Request>>;
+
+/// Decides which of a host's requests goes next. Its queues and counts follow the requests' states.
+#[derive(Default)]
+struct Schedule {
+    threads: usize,
+    next_number: u64,
+    waiting: Queue,
+    /// For each symbol that has abandoned requests.
+    hangs: HashMap<String, Hang>,
+    /// Whether a caller has found the host too slow since a thread last took a request.
+    is_behind: bool,
+}
+
+#[derive(Default)]
+struct Hang {
+    abandoned_count: usize,
+    held: Queue,
+}
+
+impl Schedule {
+    fn is_hung(&self, symbol: &str) -> bool {
+        self.hangs.get(symbol).is_some_and(|hang| hang.abandoned_count >= ABANDONED_TO_HANG)
     }
 
-    /// If there's no job, this stops counting the thread under the same lock, so that no job is left unserved.
-    fn next_job(&mut self) -> Option<(u64, Arc<Job>)> {
+    fn hang(&mut self, symbol: &str) -> &mut Hang {
+        self.hangs.get_mut(symbol).expect("the symbol has an abandoned request")
+    }
+
+    fn line_up(&mut self, request: Arc<Request>) {
+        *request.state() = State::Waiting;
+        self.waiting.insert(request.number, request);
+    }
+
+    fn hold(&mut self, request: Arc<Request>) {
+        *request.state() = State::Held;
+        self.hang(&request.symbol).held.insert(request.number, request);
+    }
+
+    /// If no request can start, this stops counting the thread under the same lock, so none is left unserved.
+    fn start_next(&mut self) -> Option<Arc<Request>> {
         // When a host can't keep up, its oldest requests are about to time out. Taking only those would
         // answer none in time.
         let pop = if mem::take(&mut self.is_behind) { Queue::pop_last } else { Queue::pop_first };
-        while let Some((number, job)) = pop(&mut self.waiting) {
+        while let Some((_, request)) = pop(&mut self.waiting) {
             // Its symbol may have hung while it waited.
-            if let Some(held) = self.held(&job.symbol) {
-                held.insert(number, job);
+            if self.is_hung(&request.symbol) {
+                self.hold(request);
             } else {
-                self.awaited.insert(number);
-                return Some((number, job));
+                *request.state() = State::Running;
+                return Some(request);
             }
         }
         self.threads -= 1;
         None
     }
 
-    fn give_up(&mut self, number: u64, symbol: &str) {
-        self.waiting.remove(&number);
-        if self.awaited.remove(&number) {
-            self.hangs.entry(symbol.into()).or_default().abandoned += 1;
-        } else if let Some(held) = self.held(symbol) {
-            held.remove(&number);
-            return;
+    fn give_up(&mut self, request: &Request) {
+        let mut state = request.state();
+
+        // A hung symbol's request that has no thread says nothing about how well the host keeps up.
+        if matches!(*state, State::Running) || !self.is_hung(&request.symbol) {
+            self.is_behind = true;
         }
-        self.is_behind = true;
+
+        *state = match *state {
+            State::Waiting => {
+                self.waiting.remove(&request.number);
+                State::Ended
+            }
+            State::Held => {
+                self.hang(&request.symbol).held.remove(&request.number);
+                State::Ended
+            }
+            State::Running => {
+                self.hangs.entry(request.symbol.clone()).or_default().abandoned_count += 1;
+                State::Abandoned
+            }
+            State::Answered(_) => State::Ended,
+            State::Abandoned | State::Ended => unreachable!("only a caller that's waiting gives up"),
+        };
     }
 
-    /// Notes that a job has let go of its thread, and returns any jobs that are no longer held.
-    fn finish(&mut self, number: u64, symbol: &str) -> Queue {
-        if self.awaited.remove(&number) {
-            return Queue::new();
-        }
-        let hang = self.hangs.get_mut(symbol).expect("a job that isn't awaited was abandoned");
-        hang.abandoned -= 1;
+    /// Counts one abandoned request fewer, and returns the symbol's held requests if it's no longer hung.
+    fn end_abandoned(&mut self, symbol: &str) -> Queue {
+        let hang = self.hang(symbol);
+        hang.abandoned_count -= 1;
         let released =
-            if hang.abandoned < ABANDONED_TO_HOLD { mem::take(&mut hang.held) } else { Queue::new() };
-        if hang.abandoned == 0 {
+            if hang.abandoned_count < ABANDONED_TO_HANG { mem::take(&mut hang.held) } else { Queue::new() };
+        if hang.abandoned_count == 0 {
             self.hangs.remove(symbol);
         }
         released
     }
 }
 
-/// Runs a request on this thread, and drops it if `stop` is filled while it's waiting.
-fn run_until<T>(stop: &Slot<()>, request: impl Future<Output = T>) -> Option<T> {
-    let mut request = pin!(request);
-    block_on(poll_fn(|context| match stop.poll(context) {
-        Poll::Ready(()) => Poll::Ready(None),
-        Poll::Pending => request.as_mut().poll(context).map(Some),
-    }))
-}
+/// Wakes a future on another thread. That has to register before it reads a state, or it may miss a change.
+#[derive(Default)]
+struct WakerSlot(Mutex<Option<Waker>>);
 
-/// Passes one value to a future on another thread.
-struct Slot<T>(Mutex<(Option<T>, Option<Waker>)>);
-
-impl<T> Slot<T> {
-    fn new() -> Self {
-        Self(Mutex::new((None, None)))
+impl WakerSlot {
+    fn register(&self, context: &Context) {
+        *self.0.lock().unwrap() = Some(context.waker().clone());
     }
 
-    fn fill(&self, value: T) {
-        let (_, waker) = std::mem::replace(&mut *self.0.lock().unwrap(), (Some(value), None));
+    fn wake(&self) {
+        let waker = self.0.lock().unwrap().take();
         if let Some(waker) = waker {
             waker.wake();
         }
-    }
-
-    fn poll(&self, context: &Context) -> Poll<T> {
-        let (value, waker) = &mut *self.0.lock().unwrap();
-        *waker = Some(context.waker().clone());
-        value.take().map_or(Poll::Pending, Poll::Ready)
     }
 }
