@@ -8,6 +8,10 @@ import tasks
 import ./src/consolidation { Nbbo, Reply, consolidate }
 import ./src/feed { Feed, Venue }
 import ./src/netting { Holding, Position }
+import ./src/refusals {
+  BadPortfolio, BadRequest, find_refusal, has_distinct_names, is_repeated, is_within_limit,
+  max_requests,
+}
 import ./src/screening { Answer }
 import ./src/valuation { Valuation }
 
@@ -17,52 +21,6 @@ claim never uses Clock.now except [best_bid_offer, value_portfolio]
 // Nothing but `ask_host` sets a deadline, and nothing sleeps or cancels a request.
 claim never uses tasks except [tasks.map, tasks.all, ask_host]
 claim never uses Timer
-
-// Why a call was refused. No feed has been asked.
-pub type BadRequest =
-  // Two venues have this name, so its shares would be counted twice.
-  | duplicate_venue(Text)
-  // No feed could answer in time.
-  | timeout_not_positive
-  // Waiting for one silent venue would make every other venue's quote stale.
-  | timeout_not_below_max_age
-
-BadRequest is Shown {
-  fn text(self) -> Text {
-    match self {
-      :duplicate_venue(name) => "the venue {name} is listed more than once"
-      :timeout_not_positive => "the timeout has to be more than zero"
-      :timeout_not_below_max_age => "the timeout has to be shorter than the staleness limit"
-    }
-  }
-}
-
-// The most requests that a portfolio may need, counted as holdings times venues. Each backup counts
-// as one more venue.
-export const max_requests = 20_000
-
-// Why a portfolio was refused. No feed has been asked.
-//
-// These aren't cases of BadRequest, since that would break a caller's `match` on it.
-pub type BadPortfolio =
-  // `best_bid_offer` would refuse these venues or this timeout.
-  | bad_request(BadRequest)
-  // A position in this symbol has more than `max_position` shares, long or short.
-  | position_too_large(Text)
-  // These multiply to more than `max_requests`. Each backup is counted in `venues`.
-  | too_many_requests(holdings: Int, venues: Int)
-
-BadPortfolio is Shown {
-  fn text(self) -> Text {
-    match self {
-      :bad_request(reason) => reason.text()
-      :position_too_large(symbol) =>
-        "a position in {symbol} has more than {netting.max_position} shares"
-      :too_many_requests(holdings, venues) =>
-        "{holdings} holdings times {venues} venues is more than {max_requests} requests"
-    }
-  }
-}
 
 // Asks every venue for its quote at once, and returns the best bid and offer among the fresh ones.
 // A venue's backup is asked at the same time, and is used if its main host's answer doesn't count.
@@ -107,7 +65,7 @@ export fn best_bid_offer(
   // The clock is read last, so time that's spent waiting counts toward every quote's age.
   claim before Feed.latest(_, _, _) { Clock.now never called }
 
-  if find_fault(venues, max_age, timeout) is some(reason) { fail reason }
+  if find_refusal(venues, max_age, timeout) is some(reason) { fail reason }
 
   replies = tasks.map(venues, venue => ask(venue, symbol, timeout))
   consolidate(replies, Clock.now(), max_age)
@@ -173,7 +131,7 @@ export fn value_portfolio(
   claim before Clock.now() { ask_about_each returned _ }
   claim Clock.now.calls.size <= 1
 
-  if find_fault(venues, max_age, timeout) is some(reason) { fail :bad_request(reason) }
+  if find_refusal(venues, max_age, timeout) is some(reason) { fail :bad_request(reason) }
   if positions.first_where(position => position.is_too_large()) is some(position) {
     fail :position_too_large(position.symbol)
   }
@@ -228,12 +186,6 @@ fn ask_about_each(holdings: [Holding], venues: [Venue], timeout: Duration) -> Li
     holdings.size,
     row => List.filled_by(width, column => copy replies[row * width + column]),
   )
-}
-
-fn find_fault(venues: [Venue], max_age: Duration, timeout: Duration) -> BadRequest? {
-  if timeout <= 0s { return :timeout_not_positive }
-  if timeout >= max_age { return :timeout_not_below_max_age }
-  :duplicate_venue(try find_duplicate(venues))
 }
 
 // The backup is asked at once, and not when it's needed. By then a silent main host would have used
@@ -316,37 +268,4 @@ spec fn are_answers_of(replies: [Reply], venues: [Venue], symbol: Str) -> Bool {
       venue == venues[at] and asked_for == symbol and answered == reply
     }
   }
-}
-
-spec fn is_within_limit(position: Position) -> Bool {
-  -1_000_000_000_000 <= position.shares <= 1_000_000_000_000
-}
-
-spec fn has_distinct_names(venues: [Venue]) -> Bool {
-  every later in 0..venues.size {
-    every earlier in 0..later { venues[earlier].name != venues[later].name }
-  }
-}
-
-spec fn is_repeated(name: Str, venues: [Venue]) -> Bool {
-  any later in 0..venues.size {
-    venues[later].name == name and any earlier in 0..later { venues[earlier].name == name }
-  }
-}
-
-fn find_duplicate(venues: [Venue]) -> Text? {
-  claim (result is none) == has_distinct_names(venues)
-  claim if result is some(name) { is_repeated(name, venues) }
-
-  var seen = Set<Text>()
-  for at, venue in venues {
-    invariant every name: Text {
-      seen.has(name) == any i in 0..at { venues[i].name == name }
-    }
-
-    if seen.has(venue.name) { return venue.name }
-    seen.add(venue.name)
-  }
-
-  none
 }

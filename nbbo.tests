@@ -178,13 +178,6 @@ test "a refusal names the first venue that's repeated" with Feed = FakeFeed {} {
   expect best_bid_offer("ACME", venues, 2s, 1s) fails :duplicate_venue("IEX")
 }
 
-test "each refusal says what's wrong" {
-  expect "{BadRequest.duplicate_venue("IEX")}" == "the venue IEX is listed more than once"
-  expect "{BadRequest.timeout_not_positive}" == "the timeout has to be more than zero"
-  expect "{BadRequest.timeout_not_below_max_age}"
-    == "the timeout has to be shorter than the staleness limit"
-}
-
 test "names that differ only in case or spacing are different venues" {
   names: List<Text> = ["IEX", "iex", "IEX "]
   expect view_of(names.map(name => (name, quoting(100, 101)))).bid?.venues == names

@@ -1,7 +1,7 @@
 // Tests `value_portfolio`.
 
 import sim
-import ../nbbo { BadPortfolio, value_portfolio }
+import ../nbbo { value_portfolio }
 import ../src/consolidation { Exclusion }
 import ../src/exits { Exit }
 import ../src/feed { Feed }
@@ -179,15 +179,6 @@ test "with no venues, any number of holdings is accepted, and none has a mark" {
   valuation = value(long_one_of_each(20_001), [])
   expect valuation.unmarked.size == 20_001 and valuation.uncovered == valuation.unmarked
   expect valuation.holdings.all(holding => holding.view.market == :empty)
-}
-
-test "each refusal says what's wrong" {
-  expect "{BadPortfolio.bad_request(:duplicate_venue("A"))}"
-    == "the venue A is listed more than once"
-  expect "{BadPortfolio.position_too_large("ACME")}"
-    == "a position in ACME has more than 1000000000000 shares"
-  expect "{BadPortfolio.too_many_requests(1_251, 16)}"
-    == "1251 holdings times 16 venues is more than 20000 requests"
 }
 
 test "any number of silent requests cost one timeout between them" {
