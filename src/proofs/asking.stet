@@ -1,6 +1,6 @@
 // Counts the hosts that a portfolio asks.
 
-part of nbbo
+part of asking
 
 // Each row goes through all the venues, so it asks each host once.
 proof fn hosts_in_rows(requests: [(Int, Int)], rows: Int, venues: [Venue]) {
