@@ -6,10 +6,10 @@ import tasks
 import ./src/asking { are_answers_of, ask, ask_about_each, ask_host, host_count }
 import ./src/consolidation { Nbbo, consolidate }
 import ./src/feed { Feed, Venue }
+import ./src/names { has_no_repeats, is_repeated }
 import ./src/netting { Position }
 import ./src/refusals {
-  BadPortfolio, BadRequest, find_refusal, has_distinct_names, is_repeated, is_within_limit,
-  max_requests,
+  BadPortfolio, BadRequest, find_refusal, is_within_limit, max_requests, names_of,
 }
 import ./src/valuation { Valuation }
 
@@ -32,11 +32,11 @@ export fn best_bid_offer(
   max_age: Duration,
   timeout: Duration,
 ) waits -> Nbbo fails BadRequest {
-  claim succeeds == (0s < timeout < max_age and has_distinct_names(venues))
+  claim succeeds == (0s < timeout < max_age and has_no_repeats(names_of(venues)))
   claim if fails { Feed.latest never called }
   claim if fails :timeout_not_positive { timeout <= 0s }
   claim if fails :timeout_not_below_max_age { timeout >= max_age }
-  claim if fails :duplicate_venue(name) { is_repeated(name, venues) }
+  claim if fails :duplicate_venue(name) { is_repeated(name, names_of(venues)) }
 
   // The result is worked out from what each venue really answered, under the caller's limits.
   claim if succeeds {
@@ -66,6 +66,7 @@ export fn best_bid_offer(
   if find_refusal(venues, max_age, timeout) is some(reason) { fail reason }
 
   replies = tasks.map(venues, venue => ask(venue, symbol, timeout))
+  prove replies.map(reply => reply.venue) == names_of(venues)
   consolidate(replies, Clock.now(), max_age)
 }
 
@@ -81,7 +82,7 @@ export fn value_portfolio(
   timeout: Duration,
 ) waits -> Valuation fails BadPortfolio {
   spec netted = netting.net(positions)
-  spec is_good_request = 0s < timeout < max_age and has_distinct_names(venues)
+  spec is_good_request = 0s < timeout < max_age and has_no_repeats(names_of(venues))
 
   claim succeeds
     == (is_good_request
@@ -91,7 +92,7 @@ export fn value_portfolio(
   claim if not is_good_request { fails :bad_request(_) }
   claim if fails :bad_request(:timeout_not_positive) { timeout <= 0s }
   claim if fails :bad_request(:timeout_not_below_max_age) { timeout >= max_age }
-  claim if fails :bad_request(:duplicate_venue(name)) { is_repeated(name, venues) }
+  claim if fails :bad_request(:duplicate_venue(name)) { is_repeated(name, names_of(venues)) }
   claim if fails :position_too_large(symbol) {
     any position in positions { position.symbol == symbol and not is_within_limit(position) }
   }

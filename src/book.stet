@@ -1,5 +1,7 @@
 // Finds the best price on each side of the market, and says how the two stand to each other.
 
+import ./names { has_no_repeats }
+
 pub type Side = bid | offer
 
 // What one venue quotes on one side.
@@ -39,12 +41,6 @@ pub spec fn is_best(found: Best?, side: Side, entries: [Entry]) -> Bool {
     and not at_best.is_empty()
     and best.size == at_best.sum(entry => entry.size)
     and best.venues == at_best.map(entry => entry.venue)
-}
-
-pub spec fn has_no_repeats(names: [Text]) -> Bool {
-  every later in 0..names.size {
-    every earlier in 0..later { names[earlier] != names[later] }
-  }
 }
 
 pub fn find_best(side: Side, entries: [Entry]) -> Best? {

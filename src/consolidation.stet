@@ -4,6 +4,7 @@ part proofs/consolidation
 
 import ./book { Best, Entry, Market, Side }
 import ./feed { Quote }
+import ./names { has_no_repeats }
 import ./screening { Answer, Reason, fresh_quote }
 
 // What a venue's hosts answered for one symbol.
@@ -120,14 +121,8 @@ spec fn is_honored(venue: Str, quote: Quote, view: Nbbo) -> Bool {
   is_bid_met and is_offer_met and every exclusion in view.excluded { exclusion.venue != venue }
 }
 
-pub spec fn is_one_per_venue(replies: [Reply]) -> Bool {
-  every later in 0..replies.size {
-    every earlier in 0..later { replies[earlier].venue != replies[later].venue }
-  }
-}
-
 pub fn consolidate(replies: [Reply], now: Moment, max_age: Duration) -> Nbbo {
-  proved require is_one_per_venue(replies)
+  proved require has_no_repeats(replies.map(reply => reply.venue))
 
   spec unusable = replies.filter(reply => counted_quote(reply, now, max_age) is none)
   spec rescued = replies.filter(reply => is_on_backup(reply, now, max_age))
@@ -193,16 +188,16 @@ pub fn consolidate(replies: [Reply], now: Moment, max_age: Duration) -> Nbbo {
   }
 
   // No venue's shares are counted twice.
-  claim if result.bid is some(best) { book.has_no_repeats(best.venues) }
-  claim if result.offer is some(best) { book.has_no_repeats(best.venues) }
+  claim if result.bid is some(best) { has_no_repeats(best.venues) }
+  claim if result.offer is some(best) { has_no_repeats(best.venues) }
 
   var bids = List<Entry>(), offers = List<Entry>()
   var excluded = List<Exclusion>(), on_backup = List<Fallback>()
   for at, reply in replies {
     invariant bids == fresh_entries(replies[..at], :bid, now, max_age)
     invariant offers == fresh_entries(replies[..at], :offer, now, max_age)
-    invariant book.has_no_repeats(bids.map(entry => entry.venue))
-    invariant book.has_no_repeats(offers.map(entry => entry.venue))
+    invariant has_no_repeats(bids.map(entry => entry.venue))
+    invariant has_no_repeats(offers.map(entry => entry.venue))
     invariant every entry in bids {
       any i in 0..at { replies[i].venue == entry.venue }
     }
@@ -275,10 +270,9 @@ pub fn consolidate(replies: [Reply], now: Moment, max_age: Duration) -> Nbbo {
 
 // Every fresh quote on one side, and not just the best, in the venues' order.
 pub fn depth(replies: [Reply], side: Side, now: Moment, max_age: Duration) -> List<Entry> {
-  proved require is_one_per_venue(replies)
+  proved require has_no_repeats(replies.map(reply => reply.venue))
   claim result == fresh_entries(replies, side, now, max_age)
-  claim result.all(entry => entry.size > 0)
-    and book.has_no_repeats(result.map(entry => entry.venue))
+  claim result.all(entry => entry.size > 0) and has_no_repeats(result.map(entry => entry.venue))
 
   replies.filter_map(reply => {
     quote = match judge(reply, now, max_age) {

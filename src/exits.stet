@@ -3,6 +3,7 @@
 part proofs/exits
 
 import ./book { Entry, Side }
+import ./names { has_no_repeats }
 import ./ticks
 
 // The shares that one venue would trade.
@@ -38,7 +39,7 @@ spec fn is_used_up(entry: Entry, fills: [Fill]) -> Bool {
 
 // Each fill is within what its venue quotes, and no venue has two.
 spec fn uses_no_share_twice(fills: [Fill], entries: [Entry]) -> Bool {
-  book.has_no_repeats(fills.map(fill => fill.venue)) and every fill in fills {
+  has_no_repeats(fills.map(fill => fill.venue)) and every fill in fills {
     any entry in entries { is_from(fill, entry) }
   }
 }
@@ -84,7 +85,7 @@ pub spec fn is_exit_of(exit: Exit, side: Side, entries: [Entry], size: Int) -> B
 // Sells `size` shares into bids, or buys them from offers.
 pub fn sweep(side: Side, entries: [Entry], size: i128) -> Exit {
   proved require size >= 0 and entries.all(entry => entry.size > 0)
-  proved require book.has_no_repeats(entries.map(entry => entry.venue))
+  proved require has_no_repeats(entries.map(entry => entry.venue))
   claim is_exit_of(result, side, entries, size)
 
   queue = best_first(side, entries)
@@ -106,7 +107,7 @@ pub fn sweep(side: Side, entries: [Entry], size: i128) -> Exit {
 
 // The sort is stable, so venues at one price stay in their order.
 fn best_first(side: Side, entries: [Entry]) -> List<Entry> {
-  proved require book.has_no_repeats(entries.map(entry => entry.venue))
+  proved require has_no_repeats(entries.map(entry => entry.venue))
   claim is_queue_of(result, side, entries)
 
   entries.sorted_by(entry => rank(side, entry.price))

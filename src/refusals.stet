@@ -1,6 +1,7 @@
 // Says why a call can't be made. Every refusal comes before any feed is asked.
 
 import ./feed { Venue }
+import ./names { has_no_repeats, is_repeated }
 import ./netting { Position }
 
 // Why a call was refused. No feed has been asked.
@@ -56,8 +57,8 @@ pub fn find_refusal(venues: [Venue], max_age: Duration, timeout: Duration) -> Ba
 }
 
 fn find_duplicate(venues: [Venue]) -> Text? {
-  claim (result is none) == has_distinct_names(venues)
-  claim if result is some(name) { is_repeated(name, venues) }
+  claim (result is none) == has_no_repeats(names_of(venues))
+  claim if result is some(name) { is_repeated(name, names_of(venues)) }
 
   var seen = Set<Text>()
   for at, venue in venues {
@@ -76,14 +77,4 @@ pub spec fn is_within_limit(position: Position) -> Bool {
   -1_000_000_000_000 <= position.shares <= 1_000_000_000_000
 }
 
-pub spec fn has_distinct_names(venues: [Venue]) -> Bool {
-  every later in 0..venues.size {
-    every earlier in 0..later { venues[earlier].name != venues[later].name }
-  }
-}
-
-pub spec fn is_repeated(name: Str, venues: [Venue]) -> Bool {
-  any later in 0..venues.size {
-    venues[later].name == name and any earlier in 0..later { venues[earlier].name == name }
-  }
-}
+pub spec fn names_of(venues: [Venue]) -> [Text] { venues.map(venue => venue.name) }

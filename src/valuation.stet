@@ -3,6 +3,7 @@
 import ./book { Side }
 import ./consolidation { Nbbo, Reply }
 import ./exits { Exit, Fill }
+import ./names { has_no_repeats }
 import ./netting { Holding }
 import ./ticks
 
@@ -66,7 +67,7 @@ pub fn value_holding(
   now: Moment,
   max_age: Duration,
 ) -> ValuedHolding {
-  proved require consolidation.is_one_per_venue(replies)
+  proved require has_no_repeats(replies.map(reply => reply.venue))
 
   spec bids = consolidation.fresh_entries(replies, :bid, now, max_age)
   spec offers = consolidation.fresh_entries(replies, :offer, now, max_age)

@@ -18,9 +18,7 @@ spec fn is_queue_of(queue: [Entry], side: Side, entries: [Entry]) -> Bool {
     }
   }
 
-  is_in_order
-    and is_permutation(queue, entries)
-    and book.has_no_repeats(queue.map(entry => entry.venue))
+  is_in_order and is_permutation(queue, entries) and has_no_repeats(queue.map(entry => entry.venue))
 }
 
 // Each fill takes all of its entry, except for a last one that completes the exit.
@@ -38,7 +36,7 @@ proof fn front_of_queue_is_best(
   side: Side,
   entries: [Entry],
 ) {
-  require book.has_no_repeats(entries.map(entry => entry.venue))
+  require has_no_repeats(entries.map(entry => entry.venue))
   require is_queue_of(queue, side, entries), is_taken_from_front(fills, queue, uncovered)
   require uncovered == 0 or fills.size == queue.size
   claim uses_no_share_twice(fills, entries)
