@@ -4,8 +4,8 @@ import ./names { has_no_repeats }
 
 pub type Side = bid | offer
 
-// What one venue quotes on one side.
-pub data Entry { venue: Text, price: Int, size: Int }
+// What one venue quotes on one side. The name is borrowed, since few entries end up in a result.
+pub data Entry { venue: Str, price: Int, size: Int }
 
 // The best price on one side of the market.
 pub data Best {

@@ -1,11 +1,11 @@
 // Turns the venues' answers into one view of the market.
 
-part proofs/consolidation
+part specs/consolidation, proofs/consolidation
 
 import ./book { Best, Entry, Market, Side }
 import ./feed { Quote }
 import ./names { has_no_repeats }
-import ./screening { Answer, Reason, fresh_quote }
+import ./screening { Answer, Reason, fresh_quote, screen }
 
 // What a venue's hosts answered for one symbol.
 pub data Reply { venue: Text, main: Answer, backup: Answer? = none }
@@ -44,212 +44,61 @@ pub data Nbbo {
   as_of: Moment,
 }
 
-// Which quote a venue counts by. Each reason is the main host's.
-type Standing = on_main(Quote) | on_backup(Quote, Reason) | left_out(Reason)
-
-// The one quote that all of a venue's prices and sizes come from.
-spec fn counted_quote(reply: Reply, now: Moment, max_age: Duration) -> Quote? {
-  fresh_quote(reply.main, now, max_age) else fresh_quote(try reply.backup, now, max_age)
-}
-
-spec fn is_on_backup(reply: Reply, now: Moment, max_age: Duration) -> Bool {
-  fresh_quote(reply.main, now, max_age) is none
-    and reply.backup is some(answer)
-    and fresh_quote(answer, now, max_age) is not none
-}
-
-spec fn has_failing_backup(reply: Reply, now: Moment, max_age: Duration) -> Bool {
-  reply.backup is some(answer) and fresh_quote(answer, now, max_age) is none
-}
-
-spec fn fresh_entry(reply: Reply, side: Side, now: Moment, max_age: Duration) -> Entry? {
-  quote = counted_quote(reply, now, max_age) else return none
-  level = (if side is :bid { quote.bid } else { quote.offer }) else return none
-  Entry { venue: reply.venue, price: level.price, size: level.size }
-}
-
-pub spec fn fresh_entries(replies: [Reply], side: Side, now: Moment, max_age: Duration) -> [Entry] {
-  replies.filter_map(reply => fresh_entry(reply, side, now, max_age))
-}
-
-spec fn is_named(venue: Str, on_backup: [Fallback]) -> Bool {
-  any fallback in on_backup { fallback.venue == venue }
-}
-
-// The venue's quote, from the host that the view names for it.
-pub spec fn credited_quote(reply: Reply, view: Nbbo) -> Quote? {
-  answer = if is_named(reply.venue, view.on_backup) { try reply.backup } else { reply.main }
-  if answer is :quote(quote) { quote } else { none }
-}
-
-spec fn is_tradable(
-  best: Best,
-  side: Side,
-  replies: [Reply],
-  view: Nbbo,
-  max_age: Duration,
-) -> Bool {
-  is_recent_at_each_venue = every venue in best.venues {
-    any reply in replies {
-      reply.venue == venue
-        and credited_quote(reply, view) is some(quote)
-        and quote.unix_micros + max_age.micros() >= view.as_of.micros()
-        and (if side is :bid { quote.bid } else { quote.offer })?.price == best.price
-    }
-  }
-
-  1 <= best.price <= 1_000_000_000_000
-    and best.size > 0
-    and best.venues.size > 0
-    and is_recent_at_each_venue
-}
-
-// The venue isn't left out, and the desk isn't shown a worse price than one that it quotes.
-spec fn is_honored(venue: Str, quote: Quote, view: Nbbo) -> Bool {
-  is_bid_met = if quote.bid is some(level) {
-    view.bid is some(best) and best.price >= level.price
-  } else {
-    true
-  }
-
-  is_offer_met = if quote.offer is some(level) {
-    view.offer is some(best) and best.price <= level.price
-  } else {
-    true
-  }
-
-  is_bid_met and is_offer_met and every exclusion in view.excluded { exclusion.venue != venue }
-}
+// Which quote a venue counts by.
+type Standing = on_main(Quote) | on_backup(Quote) | left_out
 
 pub fn consolidate(replies: [Reply], now: Moment, max_age: Duration) -> Nbbo {
   proved require has_no_repeats(replies.map(reply => reply.venue))
-
-  spec unusable = replies.filter(reply => counted_quote(reply, now, max_age) is none)
-  spec rescued = replies.filter(reply => is_on_backup(reply, now, max_age))
-  spec failing = replies.filter(reply => has_failing_backup(reply, now, max_age))
 
   claim book.is_best(result.bid, :bid, fresh_entries(replies, :bid, now, max_age))
   claim book.is_best(result.offer, :offer, fresh_entries(replies, :offer, now, max_age))
   claim book.is_marked_right(result.market, result.bid, result.offer)
   claim result.as_of == now
-
-  claim result.excluded.size == unusable.size
-  claim every at, exclusion in result.excluded {
-    exclusion.venue == unusable[at].venue
-      and screening.is_true_reason(exclusion.reason, unusable[at].main, now, max_age)
-  }
-
-  claim result.on_backup.size == rescued.size
-  claim every at, fallback in result.on_backup {
-    fallback.venue == rescued[at].venue
-      and screening.is_true_reason(fallback.reason, rescued[at].main, now, max_age)
-  }
-
-  claim result.failing_backups.size == failing.size
-  claim every at, listed in result.failing_backups {
-    listed.venue == failing[at].venue
-      and failing[at].backup is some(answer)
-      and screening.is_true_reason(listed.reason, answer, now, max_age)
-  }
-
-  // Whatever counts as fresh, the desk is never left relying on a backup that has no recent quote,
-  // and is never warned about one that has, or about a venue that has no backup.
-  claim every reply in replies {
-    (any listed in result.failing_backups { listed.venue == reply.venue })
-      == (reply.backup is not none
-        and not (reply.backup is some(:quote(quote))
-          and (now.micros() - quote.unix_micros).abs() <= max_age.micros()))
-  }
+  claim are_the_exclusions(result.excluded, replies, now, max_age)
+  claim are_the_fallbacks(result.on_backup, replies, now, max_age)
+  claim are_the_failing_backups(result.failing_backups, replies, now, max_age)
 
   // A venue is listed as on its backup exactly when its quote came from there.
   claim every reply in replies {
     is_named(reply.venue, result.on_backup) == is_on_backup(reply, now, max_age)
   }
 
-  // Whatever counts as fresh, the desk is never sent to a price that no venue has quoted lately,
-  // or told the wrong host for it.
+  // No venue's shares are counted twice.
+  claim if result.bid is some(best) { has_no_repeats(best.venues) }
+  claim if result.offer is some(best) { has_no_repeats(best.venues) }
+
+  // The rest hold whatever counts as fresh. The desk is never sent to a price that no venue has
+  // quoted lately, or told the wrong host for it.
   claim if result.bid is some(best) { is_tradable(best, :bid, replies, result, max_age) }
   claim if result.offer is some(best) { is_tradable(best, :offer, replies, result, max_age) }
 
   // A venue with a recent quote is never lost because of what the other venues answered.
   claim every reply in replies {
-    if reply.main is :quote(quote)
-        and (now.micros() - quote.unix_micros).abs() <= max_age.micros() {
+    if reply.main is :quote(quote) and is_recent(quote, now, max_age) {
       is_honored(reply.venue, quote, result)
     }
   }
 
   // Nor is one whose backup has a recent quote, whatever its main host answered.
   claim every reply in replies {
-    if reply.backup is some(:quote(quote))
-        and (now.micros() - quote.unix_micros).abs() <= max_age.micros() {
-      every exclusion in result.excluded { exclusion.venue != reply.venue }
-    }
+    if has_recent_backup(reply, now, max_age) { not is_left_out(reply.venue, result) }
   }
 
-  // No venue's shares are counted twice.
-  claim if result.bid is some(best) { has_no_repeats(best.venues) }
-  claim if result.offer is some(best) { has_no_repeats(best.venues) }
-
-  var bids = List<Entry>(), offers = List<Entry>()
-  var excluded = List<Exclusion>(), on_backup = List<Fallback>()
-  for at, reply in replies {
-    invariant bids == fresh_entries(replies[..at], :bid, now, max_age)
-    invariant offers == fresh_entries(replies[..at], :offer, now, max_age)
-    invariant has_no_repeats(bids.map(entry => entry.venue))
-    invariant has_no_repeats(offers.map(entry => entry.venue))
-    invariant every entry in bids {
-      any i in 0..at { replies[i].venue == entry.venue }
-    }
-
-    invariant every entry in offers {
-      any i in 0..at { replies[i].venue == entry.venue }
-    }
-
-    invariant every fallback in on_backup {
-      any i in 0..at {
-        replies[i].venue == fallback.venue and is_on_backup(replies[i], now, max_age)
-      }
-    }
-
-    invariant every i in 0..at {
-      if is_on_backup(replies[i], now, max_age) { is_named(replies[i].venue, on_backup) }
-    }
-
-    venue = reply.venue
-    quote = match judge(reply, now, max_age) {
-      :on_main(main) => main
-      :on_backup(backup, reason) => {
-        on_backup.push(Fallback { venue, reason })
-        backup
-      }
-      :left_out(reason) => {
-        excluded.push(Exclusion { venue, reason })
-        continue
-      }
-    }
-
-    if quote.bid is some(level) {
-      bids.push(Entry { venue, price: level.price, size: level.size })
-    }
-
-    if quote.offer is some(level) {
-      offers.push(Entry { venue, price: level.price, size: level.size })
-    }
+  // The desk is warned about every backup that has no recent quote, and about nothing else.
+  claim every reply in replies {
+    (any listed in result.failing_backups { listed.venue == reply.venue })
+      == (reply.backup is not none and not has_recent_backup(reply, now, max_age))
   }
 
-  prove every entry in bids { entry.size > 0 }
-  prove every entry in offers { entry.size > 0 }
-  bid = book.find_best(:bid, bids)
-  offer = book.find_best(:offer, offers)
-  failing_backups = replies.filter_map(reply => judge_backup(reply, now, max_age))
+  bid = book.find_best(:bid, depth(replies, :bid, now, max_age))
+  offer = book.find_best(:offer, depth(replies, :offer, now, max_age))
   view = Nbbo {
     bid,
     offer,
     market: book.classify(bid, offer),
-    excluded,
-    on_backup,
-    failing_backups,
+    excluded: replies.filter_map(reply => exclusion_for(reply, now, max_age)),
+    on_backup: replies.filter_map(reply => fallback_for(reply, now, max_age)),
+    failing_backups: replies.filter_map(reply => failing_backup_for(reply, now, max_age)),
     as_of: now,
   }
 
@@ -274,31 +123,44 @@ pub fn depth(replies: [Reply], side: Side, now: Moment, max_age: Duration) -> Li
   claim result == fresh_entries(replies, side, now, max_age)
   claim result.all(entry => entry.size > 0) and has_no_repeats(result.map(entry => entry.venue))
 
-  replies.filter_map(reply => {
-    quote = match judge(reply, now, max_age) {
-      :on_main(counted) | :on_backup(counted, _) => counted
-      :left_out(_) => return none
-    }
-
-    level = try if side is :bid { quote.bid } else { quote.offer }
-    Entry { venue: reply.venue, price: level.price, size: level.size }
-  })
+  replies.filter_map(reply => entry_for(reply, side, now, max_age))
 }
 
-fn judge(reply: Reply, now: Moment, max_age: Duration) -> Standing {
-  reason = match screening.screen(reply.main, now, max_age) {
-    :fresh(quote) => return :on_main(quote)
-    :rejected(why) => why
-  }
+fn entry_for(reply: Reply, side: Side, now: Moment, max_age: Duration) -> Entry? {
+  claim result == fresh_entry(reply, side, now, max_age)
 
-  if reply.backup is some(answer) and screening.screen(answer, now, max_age) is :fresh(quote) {
-    :on_backup(quote, reason)
-  } else {
-    :left_out(reason)
-  }
+  :on_main(quote) | :on_backup(quote) = judge(reply, now, max_age) else return none
+  level = try if side is :bid { quote.bid } else { quote.offer }
+  Entry { venue: reply.venue, price: level.price, size: level.size }
 }
 
-fn judge_backup(reply: Reply, now: Moment, max_age: Duration) -> FailingBackup? {
-  :rejected(reason) = screening.screen(try reply.backup, now, max_age) else return none
+fn exclusion_for(reply: Reply, now: Moment, max_age: Duration) -> Exclusion? {
+  :left_out = judge(reply, now, max_age) else return none
+  Exclusion { venue: reply.venue, reason: try reason_against(reply.main, now, max_age) }
+}
+
+fn fallback_for(reply: Reply, now: Moment, max_age: Duration) -> Fallback? {
+  :on_backup(_) = judge(reply, now, max_age) else return none
+  Fallback { venue: reply.venue, reason: try reason_against(reply.main, now, max_age) }
+}
+
+fn failing_backup_for(reply: Reply, now: Moment, max_age: Duration) -> FailingBackup? {
+  reason = try reason_against(try reply.backup, now, max_age)
   FailingBackup { venue: reply.venue, reason }
+}
+
+// Each list calls this again, so it gives no reason, which would copy a feed's explanation.
+fn judge(reply: Reply, now: Moment, max_age: Duration) -> Standing {
+  if reply.main is :quote(quote) and screen(:quote(quote), now, max_age) is :fresh(_) {
+    :on_main(quote)
+  } else if reply.backup is some(:quote(quote))
+      and screen(:quote(quote), now, max_age) is :fresh(_) {
+    :on_backup(quote)
+  } else {
+    :left_out
+  }
+}
+
+fn reason_against(answer: Answer, now: Moment, max_age: Duration) -> Reason? {
+  if screen(answer, now, max_age) is :rejected(reason) { reason } else { none }
 }

@@ -1,4 +1,4 @@
-import ../tests/helpers { fill }
+import ../tests/helpers { fill, numbered_names }
 
 const entries: List<Entry> = [
   Entry { venue: "C", price: 100, size: 300 },
@@ -32,7 +32,8 @@ test "with no quotes, every share is uncovered" {
 }
 
 test "a long list of venues at one price stays in its order" {
-  many = List.filled_by(500, i => Entry { venue: "V{i}", price: 100 + i % 2, size: 1 })
+  names = numbered_names(500)
+  many = List.filled_by(500, i => Entry { venue: names[i], price: 100 + i % 2, size: 1 })
   odd_then_even = many.filter(each => each.price == 101) + many.filter(each => each.price == 100)
   expect sweep(:bid, many, 500).fills == odd_then_even.map(each => fill(each.venue, 1, each.price))
 }
