@@ -17,6 +17,7 @@
 
 ## Other rules
 ### Quotes
+- A quote whose age is exactly the limit is fresh.
 - A quote may have one side or neither, and still counts. So a main host's empty quote is used in place of its backup's, and a backup's empty quote puts its venue on its backup.
 - One bad side spoils the whole quote. A price or size of 0 is bad, so a feed has to send no side in its place.
 - A quote whose bid is at or above its own offer still counts. It can set both best prices, and the market then shows as locked or crossed.
@@ -36,7 +37,7 @@
 
 ### Portfolios
 - A position of 0 shares makes a holding like any other.
-- A portfolio with several faults is refused for the first of these: what `best_bid_offer` refuses, the first position that's too large, and too many requests. A position that's too large is refused even if another cancels it.
+- A portfolio with several faults is refused for the first of these: what `best_bid_offer` refuses, the first position that's too large, and too many requests. A position that's too large is refused even if another cancels it, but a net may be larger than a position can be.
 - A portfolio with no venues makes no requests, so it may have any number of holdings. Each has an empty market.
 - A locked market isn't listed as crossed.
 - An empty portfolio's result has a time too, which is when it was valued.

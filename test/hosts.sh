@@ -1,5 +1,6 @@
 #!/bin/sh
-# Builds the library for Rust, and runs the caller's tests and demo. It runs in the package's folder.
+# Builds the library for Rust, and runs the Rust tests, README.md's examples and the demo.
+# It runs in the package's folder.
 set -eu
 
 stet build --lib rust nbbo.stet -o dist/rust

@@ -67,3 +67,8 @@ pub async fn sleep(delay: Duration) {
     })
     .await
 }
+
+/// Has `cargo test` run README.md's examples.
+#[cfg(doctest)]
+#[doc = include_str!("../../../README.md")]
+struct Readme;
