@@ -93,6 +93,8 @@ pub fn sweep(side: Side, entries: [Entry], size: i128) -> Exit {
   for at, entry in queue {
     invariant fills.size == at and uncovered >= 0
     invariant fills.sum(fill => fill.shares) + uncovered == size
+
+    // This is what `front_of_queue_is_best` needs, to show that the exit keeps its rules.
     invariant is_taken_from_front(fills, queue, uncovered)
 
     if uncovered == 0 { break }
